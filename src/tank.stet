@@ -1,0 +1,69 @@
+// Projects one tank, a day at a time. Nobody knows when in a day the grid will fail, so a level is
+// a range that covers every timing.
+
+// Runs are planned for this many days, which are numbered from 0.
+pub const plan_days = 14
+
+// A delivery only protects the days after it, so the next plan can't protect its own first day.
+// This plan watches that day too.
+pub const watched_days = plan_days + 1
+
+// A Volume counts ten-thousandths of a liter, which makes a burn rate times an outage exact.
+pub const liter = 10_000
+
+// The limit is far above any real tank or depot, and only keeps the sums from overflowing.
+pub const max_liters = 1_000_000_000
+
+pub type Liters = Int where 0 <= it <= max_liters
+pub type Volume = Int where 0 <= it <= max_liters * liter
+
+// `opening` is what the tank holds at the start of day 0.
+pub data Tank { capacity: Liters, reserve: Liters, daily_burn: Volume, opening: Volume }
+  where reserve < capacity and opening <= capacity * liter
+
+// What a tank holds at the start of a day. The two only differ once it may have run dry, since a
+// generator that has stopped burns nothing.
+pub data Level { least: Int, most: Int }
+
+pub fn Tank.next_morning(self, morning: Level, delivered: Int) -> Level {
+  Level {
+    least: max(morning.least + delivered * liter - @daily_burn, 0),
+    most: max(morning.most - @daily_burn, 0) + delivered * liter,
+  }
+}
+
+// Returns the level on each morning, given the liters that are delivered on each day. That includes
+// the morning after the last day.
+pub fn Tank.mornings(self, delivered: [Int]) -> List<Level> {
+  claim result.size == delivered.size + 1
+  claim result[0].least == @opening and result[0].most == @opening
+  claim every day in 0..delivered.size {
+    result[day + 1] == @next_morning(result[day], delivered[day])
+  }
+
+  var levels: List<Level> = [Level { least: @opening, most: @opening }]
+  for day, liters in delivered { levels.push(@next_morning(levels[day], liters)) }
+  levels
+}
+
+// Whether the tank reaches its reserve on this day, if the whole outage comes before any tanker.
+pub fn Tank.is_at_risk(self, morning: Level) -> Bool {
+  morning.least - @daily_burn <= @reserve * liter
+}
+
+pub fn Tank.may_run_dry(self, morning: Level) -> Bool { morning.least <= @daily_burn }
+
+// The whole liters that fit on this day, even if the tanker comes before any outage.
+pub fn Tank.room(self, morning: Level) -> Int {
+  (@capacity * liter - morning.most).floor_div(liter)
+}
+
+// Whether every day's delivery fits.
+pub fn Tank.holds(self, delivered: [Int]) -> Bool {
+  levels = @mornings(delivered)
+  for day, liters in delivered {
+    if liters > @room(levels[day]) { return false }
+  }
+
+  true
+}
