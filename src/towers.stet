@@ -1,0 +1,62 @@
+// Reads the sheet of towers.
+import csv
+import time
+import unicode
+import ./sheet { Mistake, Name }
+import ./tank { Liters, Tank, liter }
+
+pub data Tower { name: Text, tank: Tank }
+
+type Hundredths = Decimal(2)
+type Reading = Hundredths where 0 <= it <= 1_000_000_000
+
+// The limit only keeps sums from overflowing.
+type BurnRate = Hundredths where 0 <= it <= 1_000_000
+type OutageHours = Hundredths where 0 <= it <= 24
+
+data TowerRow {
+  name: Name,
+  capacity: Liters,
+  reserve: Liters,
+  reading: Reading,
+  read_on: time.Date?,
+  burn_per_hour: BurnRate,
+  outage_hours: OutageHours,
+}
+
+TowerRow is csv.Csv
+
+// Projects the reading forward to the first morning of the plan.
+fn tank_at(start: time.Date, row: TowerRow, line: Int) -> Tank {
+  reading = row.reading.units * (liter / 100)
+  age_days = time.days_between(row.read_on else start, start)
+  if row.reserve >= row.capacity {
+    fail Mistake { line, message: "the reserve has to be less than the capacity" }
+  }
+
+  if reading > row.capacity * liter {
+    fail Mistake { line, message: "the reading is more than the capacity" }
+  }
+
+  if age_days < 0 {
+    fail Mistake { line, message: "read_on is after the plan's start, {start}" }
+  }
+
+  daily_burn = row.burn_per_hour.units * row.outage_hours.units
+  opening = max(reading - daily_burn * age_days, 0)
+  Tank { capacity: row.capacity, reserve: row.reserve, daily_burn, opening }
+}
+
+pub fn read(text: Str, start: time.Date) -> List<Tower> {
+  rows = sheet.rows<TowerRow>(text)
+  if rows.is_empty() { fail Mistake { line: 1, message: "there are no towers" } }
+
+  var names = Set<Text>()
+  for row in rows {
+    if not names.add(unicode.name_key(row.cells.name)) {
+      fail Mistake { line: row.line, message: "{row.cells.name} is listed twice" }
+    }
+  }
+
+  rows.map(row => Tower { name: row.cells.name, tank: tank_at(start, row.cells, row.line) })
+}
