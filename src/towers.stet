@@ -2,6 +2,7 @@
 import csv
 import time
 import unicode
+import ./roads
 import ./sheet { Mistake, Name }
 import ./tank { Liters, Tank, liter }
 
@@ -53,7 +54,12 @@ pub fn read(text: Str, start: time.Date) -> List<Tower> {
 
   var names = Set<Text>()
   for row in rows {
-    if not names.add(unicode.name_key(row.cells.name)) {
+    key = unicode.name_key(row.cells.name)
+    if key == roads.depot_name {
+      fail Mistake { line: row.line, message: "a tower can't be named {roads.depot_name}" }
+    }
+
+    if not names.add(key) {
       fail Mistake { line: row.line, message: "{row.cells.name} is listed twice" }
     }
   }

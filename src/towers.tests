@@ -35,6 +35,7 @@ test mistake_in {
   "A,100,10,100.01,,3,10"                => "2: the reading is more than the capacity"
   "A,100,10,50,2027-01-08,3,10"          => "2: read_on is after the plan's start, 2027-01-07"
   "A,100,10,50,,3,10\na,100,10,50,,3,10" => "3: a is listed twice"
+  "Depot,100,10,50,,3,10"                => "2: a tower can't be named depot"
   "A,100,10,50,,3,24.5"                  => "2: outage_hours: must be 0 to 24"
   "A,100,10,-1,,3,10"                    => "2: reading: must be 0 to 1000000000"
   "A,100,10,,,3,10"                      => "2: reading: is empty, but must be a number with at most 2 decimal places"
