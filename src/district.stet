@@ -1,0 +1,30 @@
+// Everything that a plan is made from.
+import ./roads { Roads }
+import ./tank { Liters, max_liters }
+import ./towers { Tower }
+
+pub const minutes_per_day = 24 * 60
+
+pub type MinuteOfDay = Int where 0 <= it < minutes_per_day
+pub type JobMinutes = Int where 1 <= it <= minutes_per_day
+pub type TankerLiters = Int where 1 <= it <= max_liters
+
+pub data Tanker {
+  capacity: TankerLiters,
+  first_minute: MinuteOfDay,
+  last_minute: MinuteOfDay,
+  load_minutes: JobMinutes,  // at the depot, before each run
+  stop_minutes: JobMinutes,  // at each tower
+}
+
+// `stock` is the depot's fuel for the whole plan, or none if there's as much as is wanted.
+pub data District { towers: List<Tower>, roads: Roads, tanker: Tanker, stock: Liters? }
+
+pub fn Tanker.daylight_minutes(self) -> Int { @last_minute - @first_minute }
+
+// How long a run to just this tower takes, or none if no road leads there.
+pub fn District.round_trip_minutes(self, tower: Int) -> Int? {
+  if not @roads.is_connected(tower) { return none }
+  driving = @roads.drive(:depot, :tower(tower)) + @roads.drive(:tower(tower), :depot)
+  @tanker.load_minutes + driving + @tanker.stop_minutes
+}

@@ -1,0 +1,32 @@
+// Small districts for the tests of several modules.
+import time
+import ./district { District, Tanker }
+import ./roads
+import ./towers
+
+// It holds 2,000 liters, and works from 07:00 to 18:00.
+pub const tanker = Tanker {
+  capacity: 2000,
+  first_minute: 7 * 60,
+  last_minute: 18 * 60,
+  load_minutes: 30,
+  stop_minutes: 20,
+}
+
+// A row for a tank of 1,000 liters, with a reserve of 100, that burns 50 a day.
+pub fn tower_row(name: Str, reading: Int) -> Text { "{name},1000,100,{reading},,5,10\n" }
+
+pub fn district_of(tower_rows: [Text], road_rows: Str) -> District {
+  heading = "name,capacity,reserve,reading,read_on,burn_per_hour,outage_hours\n"
+  all = towers.read(heading + tower_rows.join(""), time.Date { year: 2027, month: 1, day: 7 })
+  network = roads.read("from,to,minutes\n{road_rows}", all.map(tower => tower.name))
+  District { towers: all, roads: network, tanker, stock: none }
+}
+
+// Towers A, B and C, an hour from the depot and ten minutes apart along one road.
+pub fn three_towers(a: Int, b: Int, c: Int) -> District {
+  district_of(
+    [tower_row("A", a), tower_row("B", b), tower_row("C", c)],
+    "depot,A,60\nA,B,10\nB,C,10",
+  )
+}

@@ -1,0 +1,108 @@
+// A draft of the runs, which the planner edits. It says where the tanker goes, and not when.
+import ./district { District }
+import ./roads { Site }
+import ./tank { plan_days }
+
+pub data Stop { tower: Int, liters: Int }
+
+// The stops of one run, which starts and ends at the depot.
+pub data Route { stops: List<Stop> }
+
+pub data Schedule { days: List<List<Route>> }
+
+// A place for a delivery. It adds `minutes` to its day, and the tanker can take `spare` more
+// liters.
+pub data Slot { day: Int, place: Place, minutes: Int, spare: Int }
+
+pub type Place =
+  | existing_stop(route: Int, position: Int)
+  | new_stop(route: Int, position: Int)
+  | new_route
+
+pub fn Route.liters(self) -> Int { @stops.sum(stop => stop.liters) }
+
+// The site at this position, where the depot comes before the first stop and after the last.
+fn Route.site(self, position: Int) -> Site {
+  if @stops.get(position) is some(stop) { :tower(stop.tower) } else { :depot }
+}
+
+fn Route.minutes(self, district: District) -> Int {
+  var total = district.tanker.load_minutes + @stops.size * district.tanker.stop_minutes
+  for position in 0..=@stops.size {
+    total += district.roads.drive(@site(position - 1), @site(position))
+  }
+
+  total
+}
+
+// Returns the position where a new stop adds the least driving, and how many minutes that is.
+fn Route.shortest_detour(self, district: District, tower: Int) -> (Int, Int) {
+  var best = (0, Int.max_value())
+  for position in 0..=@stops.size {
+    (before, after) = (@site(position - 1), @site(position))
+    detour = district.roads.drive(before, :tower(tower))
+      + district.roads.drive(:tower(tower), after)
+      - district.roads.drive(before, after)
+    if detour < best.1 { best = (position, detour) }
+  }
+
+  best
+}
+
+pub fn Schedule.new() -> Schedule { Schedule { days: List.filled(plan_days, List<Route>()) } }
+
+pub fn Schedule.minutes_on(self, district: District, day: Int) -> Int {
+  @days[day].sum(route => route.minutes(district))
+}
+
+// The liters that this tower gets on each day.
+pub fn Schedule.deliveries(self, tower: Int) -> List<Int> {
+  @days.map(routes => routes.sum(route => {
+    route.stops.sum(stop => if stop.tower == tower { stop.liters } else { 0 })
+  }))
+}
+
+// As much of `wanted` as the depot still has.
+pub fn Schedule.in_stock(self, district: District, wanted: Int) -> Int {
+  stock = district.stock else return wanted
+  min(wanted, stock - @days.sum(routes => routes.sum(route => route.liters())))
+}
+
+// The best slot in each of the day's runs, and a run of its own, wherever there's time and room.
+pub fn Schedule.slots(self, district: District, day: Int, tower: Int) -> List<Slot> {
+  round_trip = district.round_trip_minutes(tower) else return []
+  var slots = List<Slot>()
+  for index, route in @days[day] {
+    spare = district.tanker.capacity - route.liters()
+    if route.stops.find_where(stop => stop.tower == tower) is some(position) {
+      slots.push(Slot { day, place: :existing_stop(index, position), minutes: 0, spare })
+    } else {
+      (position, detour) = route.shortest_detour(district, tower)
+      minutes = detour + district.tanker.stop_minutes
+      slots.push(Slot { day, place: :new_stop(index, position), minutes, spare })
+    }
+  }
+
+  slots.push(Slot { day, place: :new_route, minutes: round_trip, spare: district.tanker.capacity })
+  free_minutes = district.tanker.daylight_minutes() - @minutes_on(district, day)
+  slots.retain(slot => slot.spare > 0 and slot.minutes <= free_minutes)
+  slots
+}
+
+// The slot has to come from the schedule as it is now.
+pub fn Schedule.deliver(edit self, slot: Slot, stop: Stop) {
+  require 0 < stop.liters <= slot.spare
+
+  edit routes = @days[slot.day]
+  match slot.place {
+    :existing_stop(route, position) => routes[route].stops[position].liters += stop.liters
+    :new_stop(route, position) => routes[route].stops.insert(position, stop)
+    :new_route => routes.push(Route { stops: [stop] })
+  }
+}
+
+// This never makes a day longer, since each drive takes the quickest way.
+pub fn Schedule.cancel(edit self, day: Int, tower: Int) {
+  for edit route in @days[day] { route.stops.retain(stop => stop.tower != tower) }
+  @days[day].retain(route => not route.stops.is_empty())
+}

@@ -1,0 +1,47 @@
+import ./samples { three_towers }
+
+fn with_first_day(routes: List<Route>) -> Schedule {
+  var schedule = Schedule()
+  schedule.days[0] = routes
+  schedule
+}
+
+fn route_to(tower: Int, liters: Int) -> Route { Route { stops: [Stop { tower, liters }] } }
+
+test "a tower can join a run or have its own" {
+  expect with_first_day([route_to(2, 500)]).slots(three_towers(0, 0, 0), 0, 0) == [
+    Slot { day: 0, place: :new_stop(0, 0), minutes: 20, spare: 1500 },
+    Slot { day: 0, place: :new_route, minutes: 170, spare: 2000 },
+  ]
+}
+
+test "there's no slot in a full tanker, or after dark" {
+  full_day = with_first_day([route_to(0, 2000), route_to(0, 2000), route_to(0, 2000)])
+  expect full_day.slots(three_towers(0, 0, 0), 0, 0).is_empty()
+}
+
+test "each slot adds the minutes and liters that it says" (visits: List<(Bool, Bool, u8)>) {
+  district = three_towers(0, 0, 0)
+  var schedule = Schedule()
+  for (is_far, is_last_slot, amount) in visits {
+    tower = if is_far { 2 } else { 0 }
+    slots = schedule.slots(district, 0, tower)
+    slot = (if is_last_slot { slots.last() } else { slots.first() }) else break
+    liters = min(Int(amount) * 5 + 1, slot.spare)
+    before = schedule
+    schedule.deliver(slot, Stop { tower, liters })
+    expect schedule.minutes_on(district, 0) == before.minutes_on(district, 0) + slot.minutes
+    expect schedule.deliveries(tower)[0] == before.deliveries(tower)[0] + liters
+  }
+}
+
+test "canceling a run's only stop cancels the run" {
+  var schedule = with_first_day([route_to(0, 500), route_to(1, 300)])
+  schedule.cancel(0, 0)
+  expect schedule == with_first_day([route_to(1, 300)])
+}
+
+test "scheduled fuel is no longer in stock" {
+  district = District { ..three_towers(0, 0, 0), stock: 800 }
+  expect with_first_day([route_to(0, 500)]).in_stock(district, 400) == 300
+}
