@@ -93,6 +93,7 @@ pub fn read(text: Str, tower_names: [Text]) -> Roads {
   costs = roads.values()
   site_count = tower_names.size + 1
   minutes = List.filled_by(site_count, from => {
+    // allow(slow-guard): it checks a list of one start.
     paths = network.shortest_paths([from], costs)
     List.filled_by(site_count, to => paths.cost(to))
   })

@@ -1,0 +1,45 @@
+import ./samples { three_towers }
+
+fn schedule_of(routes: [[(Int, Int)]]) -> Schedule {
+  var schedule = Schedule()
+  for stops in routes {
+    schedule.days[3].push(Route { stops: stops.map(((tower, liters)) => Stop { tower, liters }) })
+  }
+
+  schedule
+}
+
+fn check(district: District, routes: [[(Int, Int)]]) -> Plan {
+  checked(district, timetable(district, schedule_of(routes)))
+}
+
+test "runs follow each other, with time to load, drive and stop" {
+  plan = Plan(three_towers(0, 0, 0), schedule_of([[(0, 500), (2, 700)], [(1, 100)]]))
+  expect plan.runs.map(run => (run.day, run.starts, run.ends)) == [(3, 420, 650), (3, 650, 840)]
+  expect plan.runs[0].visits.map(visit => visit.arrives) == [510, 550]
+  expect plan.runs.map(run => (run.loaded, run.returned)) == [(2000, 800), (2000, 1900)]
+  expect deliveries(plan.runs, 2) == [0, 0, 0, 700, 0, 0, 0, 0, 0, 0, 0, 0, 0, 0]
+}
+
+test "returned fuel can be loaded again" {
+  plan = check(District { ..three_towers(0, 0, 0), stock: 900 }, [[(0, 500)], [(1, 400)]])
+  expect plan.runs.map(run => (run.loaded, run.returned)) == [(900, 400), (400, 0)]
+}
+
+test "a schedule that breaks a rule is refused" {
+  district = three_towers(0, 0, 0)
+  expect check(district, [[(0, 1000), (1, 1000), (2, 1)]]) fails :unbalanced_load
+  expect check(District { ..district, stock: 899 }, [[(0, 500)], [(1, 400)]]) fails :unbalanced_load
+  expect check(district, [[(0, 600)], [(0, 401)]]) fails :overfilled
+  expect check(district, [[(0, 1)], [(0, 1)], [(0, 1)], [(0, 1)]]) fails :after_dark
+}
+
+test "a timetable that breaks a rule is refused" {
+  district = three_towers(0, 0, 0)
+  runs = timetable(district, schedule_of([[(0, 500)], [(1, 400)]]))
+  expect checked(District { ..district, stock: 2499 }, runs) fails :out_of_stock
+  expect checked(district, [
+    runs[0],
+    Run { ..runs[1], starts: runs[0].ends - 1 },
+  ]) fails :overlapping_runs
+}
