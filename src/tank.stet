@@ -67,3 +67,24 @@ pub fn Tank.holds(self, delivered: [Int]) -> Bool {
 
   true
 }
+
+// How many more liters fit on this day, leaving room for the deliveries after it.
+pub fn Tank.extra_room(self, delivered: [Int], day: Int) -> Int {
+  levels = @mornings(delivered)
+  var room = @room(levels[day]) - delivered[day]
+  for later in day + 1..delivered.size {
+    if delivered[later] > 0 { room = min(room, @room(levels[later]) - delivered[later]) }
+  }
+
+  room
+}
+
+// How many more liters the tank needs on `day` to stay above its reserve all through `due`.
+pub fn Tank.lacking(self, delivered: [Int], day: Int, due: Int) -> Int {
+  require day < due
+
+  levels = @mornings(delivered)
+  if not @is_at_risk(levels[due]) { return 0 }
+  left = levels[day].least + delivered[day..due].sum() * liter - (due - day + 1) * @daily_burn
+  (@reserve * liter - left) / liter + 1
+}

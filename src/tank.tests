@@ -30,3 +30,15 @@ test "a delivery has to fit on top of the morning's level" {
 test "room is rounded down to whole liters" {
   expect tank_with(0).room(Level { least: 0, most: 400 * liter + 1 }) == 599
 }
+
+test "extra fuel leaves room for a later delivery" {
+  expect tank_with(500).extra_room([100, 0, 0], 0) == 400
+  expect tank_with(500).extra_room([100, 0, 500], 0) == 20
+}
+
+test "what's lacking is just enough to stay above the reserve" {
+  expect tank_with(300).lacking([0, 0, 0, 0], 1, 2) == 0
+  expect tank_with(300).lacking([0, 0, 0, 0], 1, 4) == 101
+  expect tank_with(300).lacking([0, 0, 100, 0], 1, 4) == 1
+  expect tank_with(0).lacking([0, 0], 1, 2) == 221
+}

@@ -1,0 +1,76 @@
+// Schedules the deliveries that keep tanks above their reserves.
+import ./district { District }
+import ./schedule { Schedule, Stop }
+import ./tank { liter, watched_days }
+
+// Gets all of these towers through one day before it looks at the next, so that they share a
+// shortage evenly. It never takes anything from a tower that's already in the schedule.
+pub fn protect(edit schedule: Schedule, district: District, towers: [Int]) {
+  by_urgency = towers.sorted_by(tower => days_of_fuel(district, tower))
+  for due in 1..watched_days {
+    for tower in by_urgency { protect_on(edit schedule, district, tower, due) }
+  }
+}
+
+fn days_of_fuel(district: District, tower: Int) -> F64 {
+  tank = district.towers[tower].tank
+  if tank.daily_burn == 0 { F64.infinity() } else { F64(tank.opening) / F64(tank.daily_burn) }
+}
+
+// Brings more to a stop that's already planned if it can. A new stop goes as late as possible,
+// which leaves the early days for towers that can't wait.
+fn protect_on(edit schedule: Schedule, district: District, tower: Int, due: Int) {
+  tank = district.towers[tower].tank
+  var delivered = schedule.deliveries(tower)
+  for may_add_stop in [false, true] {
+    for day in reverse 0..due {
+      if delivered[day] == 0 and not may_add_stop { continue }
+      lacking = tank.lacking(delivered, day, due)
+      if lacking == 0 { return }
+
+      // A tank that's nearly full and still won't last isn't worth a stop.
+      room = tank.extra_room(delivered, day)
+      if delivered[day] == 0 and room < lacking and 2 * room * liter < tank.daily_burn { continue }
+
+      stop = Stop { tower, liters: schedule.in_stock(district, min(lacking, room)) }
+      if stop.liters == 0 { continue }
+      if may_add_stop {
+        squeeze_in(edit schedule, district, day, stop)
+      } else {
+        enlarge(edit schedule, district, day, stop)
+      }
+
+      delivered = schedule.deliveries(tower)
+    }
+  }
+}
+
+// Adds to a tower's stop on this day. If that overloads the run, it tries moving the stop to
+// another.
+fn enlarge(edit schedule: Schedule, district: District, day: Int, extra: Stop) {
+  existing = schedule.slots(district, day, extra.tower)
+    .filter(slot => slot.place is :existing_stop(_, _) and slot.spare >= extra.liters)
+  if existing.first() is some(slot) { return schedule.deliver(slot, extra) }
+
+  whole = Stop { ..extra, liters: schedule.deliveries(extra.tower)[day] + extra.liters }
+  routes_before = schedule.days[day]
+  schedule.cancel(day, extra.tower)
+  roomy = schedule.slots(district, day, extra.tower).filter(slot => slot.spare >= whole.liters)
+  if roomy.min_by(slot => slot.minutes) is some(slot) {
+    schedule.deliver(slot, whole)
+  } else {
+    schedule.days[day] = routes_before
+  }
+}
+
+// Delivers as much of `wanted` as this day has time for, in as few stops as it can.
+fn squeeze_in(edit schedule: Schedule, district: District, day: Int, wanted: Stop) {
+  var left = wanted.liters
+  while left > 0 {
+    slots = schedule.slots(district, day, wanted.tower)
+    best = slots.min_by(slot => (-min(slot.spare, left), slot.minutes)) else return
+    liters = min(best.spare, left)
+    schedule.deliver(best, Stop { ..wanted, liters })
+    left -= liters
+  }
+}
