@@ -53,7 +53,7 @@ fn enlarge(edit schedule: Schedule, district: District, day: Int, extra: Stop) {
   if existing.first() is some(slot) { return schedule.deliver(slot, extra) }
 
   whole = Stop { ..extra, liters: schedule.deliveries(extra.tower)[day] + extra.liters }
-  routes_before = schedule.days[day]
+  routes_before = copy schedule.days[day]
   schedule.cancel(day, extra.tower)
   roomy = schedule.slots(district, day, extra.tower).filter(slot => slot.spare >= whole.liters)
   if roomy.min_by(slot => slot.minutes) is some(slot) {

@@ -1,0 +1,80 @@
+// These tests run the real main on a simulated machine, where today is Monday 2027-03-01.
+import server/scenarios { CommandResult, run_command, write_file }
+
+const towers_sheet = """
+  name,capacity,reserve,reading,read_on,burn_per_hour,outage_hours
+  Kuje,1000,100,400,,5,10
+  Kwali,1000,100,420,,5,10
+  """
+
+const roads_sheet = "from,to,minutes\ndepot,Kuje,60\nKuje,Kwali,15\n"
+
+fn with_sheets(scene: fn()) {
+  files = [("towers.csv", towers_sheet.bytes), ("roads.csv", roads_sheet.bytes)]
+  scenarios.run(main, autostart: false, files: files, scene)
+}
+
+fn run(options: Str) -> CommandResult { run_command("towers.csv roads.csv {options}") }
+
+fn refusal(message: Str) -> CommandResult {
+  CommandResult { exit_code: 2, stderr: "diesel-runs: {message}\n" }
+}
+
+test "prints the runs, with liters for each stop" with scenarios {
+  expected = """
+    RUNS from Thu 7 Jan 2027 to Wed 20 Jan
+
+    Run  Day         Time   Place  Liters
+      1  Mon 11 Jan  07:00  depot   1,500  loaded
+                     08:30  Kuje      451  needed
+                     10:00  depot   1,049  returned
+
+      2  Tue 12 Jan  07:00  depot   1,049  loaded
+                     08:45  Kwali     431  needed
+                     10:30  depot     618  returned
+
+    Loaded 2,549 L = delivered 882 L + returned 1,667 L.
+    The depot has 618 L left of 1,500 L.
+
+    """
+  with_sheets(() => {
+    expect run("--tanker 2000 --stock 1500 --start 2027-01-07")
+      == CommandResult { stdout: expected }
+  })
+}
+
+test "the plan starts today, and follows the options for times" with scenarios {
+  with_sheets(() => {
+    printed = run("--tanker 2000 --daylight 06:15-17:00 --load-minutes 5 --stop-minutes 7").stdout
+    expect printed.starts_with("RUNS from Mon 1 Mar 2027 to Sun 14 Mar\n")
+    expect printed.contains("06:15  depot") and printed.contains("07:20  Kuje")
+  })
+}
+
+test "a mistake in a sheet is reported with its file and line" with scenarios {
+  with_sheets(() => {
+    write_file("roads.csv", roads_sheet + "Kuje,Kwale,5\n")
+    expect run("--tanker 2000")
+      == refusal("roads.csv, line 4: Kwale isn't a tower, the depot or a junction of two roads")
+    write_file("towers.csv", towers_sheet.replace("420", "1420"))
+    expect run("--tanker 2000")
+      == refusal("towers.csv, line 3: the reading is more than the capacity")
+    expect run_command("lost.csv roads.csv --tanker 1")
+      == refusal("lost.csv: no such file or folder")
+  })
+}
+
+test "an option that makes no sense is refused" with scenarios {
+  option = each(
+    "--daylight 18:00-07:00",
+    "--daylight 07:00",
+    "--daylight 07:00:30-18:00",
+    "--stock=-1",
+    "--start 9999-12-31",
+    "--stop-minutes 0",
+  )
+  with_sheets(() => {
+    result = run("--tanker 2000 {option}")
+    expect result.exit_code == 2 and result.stdout == "" and result.stderr.contains(option[..6])
+  })
+}
