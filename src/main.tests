@@ -2,9 +2,9 @@
 import server/scenarios { CommandResult, run_command, write_file }
 
 const towers_sheet = """
-  name,capacity,reserve,reading,read_on,burn_per_hour,outage_hours
-  Kuje,1000,100,400,,5,10
-  Kwali,1000,100,420,,5,10
+  name,capacity,reserve,reading,read_on,burn_per_hour,outage_hours,relays_for
+  Kuje,1000,100,400,,5,10,
+  Kwali,1000,100,420,,5,10,
   """
 
 const roads_sheet = "from,to,minutes\ndepot,Kuje,60\nKuje,Kwali,15\n"

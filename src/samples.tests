@@ -14,10 +14,12 @@ pub const tanker = Tanker {
 }
 
 // A row for a tank of 1,000 liters, with a reserve of 100, that burns 50 a day.
-pub fn tower_row(name: Str, reading: Int) -> Text { "{name},1000,100,{reading},,5,10\n" }
+pub fn tower_row(name: Str, reading: Int, relays_for: Str = "") -> Text {
+  "{name},1000,100,{reading},,5,10,{relays_for}\n"
+}
 
 pub fn district_of(tower_rows: [Text], road_rows: Str) -> District {
-  heading = "name,capacity,reserve,reading,read_on,burn_per_hour,outage_hours\n"
+  heading = "name,capacity,reserve,reading,read_on,burn_per_hour,outage_hours,relays_for\n"
   all = towers.read(heading + tower_rows.join(""), time.Date { year: 2027, month: 1, day: 7 })
   network = roads.read("from,to,minutes\n{road_rows}", all.map(tower => tower.name))
   District { towers: all, roads: network, tanker, stock: none }

@@ -2,11 +2,13 @@
 import csv
 import time
 import unicode
+import ./relays
 import ./roads
 import ./sheet { Mistake, Name }
 import ./tank { Liters, Tank, liter }
 
-pub data Tower { name: Text, tank: Tank }
+// `behind` has the towers that depend on this one, directly or through other relays.
+pub data Tower { name: Text, tank: Tank, behind: List<Int> }
 
 type Hundredths = Decimal(2)
 type Reading = Hundredths where 0 <= it <= 1_000_000_000
@@ -23,6 +25,7 @@ data TowerRow {
   read_on: time.Date?,
   burn_per_hour: BurnRate,
   outage_hours: OutageHours,
+  relays_for: Text,
 }
 
 TowerRow is csv.Csv
@@ -64,5 +67,12 @@ pub fn read(text: Str, start: time.Date) -> List<Tower> {
     }
   }
 
-  rows.map(row => Tower { name: row.cells.name, tank: tank_at(start, row.cells, row.line) })
+  behind = relays.towers_behind(rows.map(row => {
+    relays.Links { line: row.line, name: row.cells.name, relays_for: row.cells.relays_for }
+  }))
+
+  List.filled_by(rows.size, index => {
+    row = rows[index]
+    Tower { name: row.cells.name, tank: tank_at(start, row.cells, row.line), behind: behind[index] }
+  })
 }

@@ -26,7 +26,7 @@ test "a tower that's already low is served on the first day" {
 }
 
 test "a small tank is refilled as often as it needs" {
-  expect protect_all(district_of(["A,400,100,400,,5,10"], "depot,A,60")) == "A 4:200 8:200 12:51"
+  expect protect_all(district_of(["A,400,100,400,,5,10,"], "depot,A,60")) == "A 4:200 8:200 12:51"
 }
 
 test "towers share short fuel by the day" {
@@ -55,5 +55,5 @@ test "nothing goes to a tower that the tanker can't get back from by dark" {
 }
 
 test "a nearly full tank that can't last gets no stop for a few liters" {
-  expect protect_all(district_of(["A,1000,100,990,,50,10"], "depot,A,60")).starts_with("A 1:")
+  expect protect_all(district_of(["A,1000,100,990,,50,10,"], "depot,A,60")).starts_with("A 1:")
 }
