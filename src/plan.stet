@@ -25,7 +25,7 @@ pub type Plan { pub readonly district: District, pub readonly runs: List<Run> }
     }
   }
   // No tank is overfilled.
-  claim every index, tower in @district.towers { tower.tank.holds(deliveries(@runs, index)) }
+  claim every index, tower in @district.towers { tower.tank.holds(deliveries_by(@runs, index)) }
   // Runs stay within daylight.
   claim every run in @runs {
     0 <= run.day < plan_days
@@ -42,7 +42,9 @@ pub type BrokenRule = unbalanced_load | out_of_stock | overfilled | after_dark |
 pub fn Run.delivered(self) -> Int { @visits.sum(visit => visit.stop.liters) }
 
 // The liters that this tower gets on each day.
-pub fn deliveries(runs: [Run], tower: Int) -> List<Int> {
+pub fn Plan.deliveries(self, tower: Int) -> List<Int> { deliveries_by(@runs, tower) }
+
+fn deliveries_by(runs: [Run], tower: Int) -> List<Int> {
   claim result.size == plan_days
   claim every day, liters in result {
     liters == runs.sum(run => if run.day == day { run.liters_for(tower) } else { 0 })
@@ -117,7 +119,7 @@ fn checked(district: District, take runs: List<Run>) -> Plan {
   }
 
   for index, tower in district.towers {
-    if not tower.tank.holds(deliveries(runs, index)) { fail BrokenRule.overfilled }
+    if not tower.tank.holds(deliveries_by(runs, index)) { fail BrokenRule.overfilled }
   }
 
   Plan { district, runs }

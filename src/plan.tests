@@ -18,7 +18,7 @@ test "runs follow each other, with time to load, drive and stop" {
   expect plan.runs.map(run => (run.day, run.starts, run.ends)) == [(3, 420, 650), (3, 650, 840)]
   expect plan.runs[0].visits.map(visit => visit.arrives) == [510, 550]
   expect plan.runs.map(run => (run.loaded, run.returned)) == [(2000, 800), (2000, 1900)]
-  expect deliveries(plan.runs, 2) == [0, 0, 0, 700, 0, 0, 0, 0, 0, 0, 0, 0, 0, 0]
+  expect plan.deliveries(2) == [0, 0, 0, 700, 0, 0, 0, 0, 0, 0, 0, 0, 0, 0]
 }
 
 test "returned fuel can be loaded again" {

@@ -1,9 +1,8 @@
-import ./plan
 import ./samples { district_of, tower_row }
 
 fn liters_per_tower(district: District) -> List<Int> {
-  runs = plan_runs(district).runs
-  List.filled_by(district.towers.size, tower => plan.deliveries(runs, tower).sum())
+  plan = plan_runs(district)
+  List.filled_by(district.towers.size, tower => plan.deliveries(tower).sum())
 }
 
 test "short fuel goes down a chain of relays in order, even if the last tower is the lowest" {

@@ -1,0 +1,101 @@
+// Finds the towers that a plan leaves at risk, and why.
+import ./plan { Plan }
+import ./tank { Level, Tank, plan_days, watched_days }
+
+pub table Cause | text: Str {
+  already_low   | "It may reach its reserve before the first run can arrive."
+  no_road       | "No road leads there from the depot."
+  too_far       | "The round trip doesn't fit in the daylight hours."
+  small_tank    | "Its tank is too small to be safe, even with a delivery every day."
+  no_time       | "The tanker has no time for it before then."
+  no_fuel       | "The depot's fuel runs out."
+}
+
+pub data Risk { tower: Int, low_days: List<Int>, dry_days: List<Int>, causes: List<Cause> }
+
+fn days_where(mornings: [Level], test_level: fn(Level) -> Bool) -> List<Int> {
+  var days = List<Int>()
+  for day, morning in mornings {
+    if test_level(morning) { days.push(day) }
+  }
+
+  days
+}
+
+fn low_days_of(plan: Plan, tower: Int) -> List<Int> {
+  spec fuel = plan.district.towers[tower].tank
+  claim every day in 0..watched_days {
+    result.has(day) == fuel.is_at_risk(fuel.mornings(plan.deliveries(tower))[day])
+  }
+
+  tank = plan.district.towers[tower].tank
+  days_where(tank.mornings(plan.deliveries(tower)), morning => tank.is_at_risk(morning))
+}
+
+fn describe(plan: Plan, tower: Int, low_days: [Int]) -> Risk {
+  claim result.tower == tower and result.low_days == low_days
+
+  tank = plan.district.towers[tower].tank
+  dry_days = days_where(tank.mornings(plan.deliveries(tower)), morning => tank.may_run_dry(morning))
+  Risk { tower, low_days, dry_days, causes: causes(plan, tower, low_days) }
+}
+
+// The towers that most others depend on come first, and then the most urgent.
+pub fn all(plan: Plan) -> List<Risk> {
+  claim every tower in 0..plan.district.towers.size {
+    low_days_of(plan, tower).is_empty() or any risk in result {
+      risk.tower == tower and risk.low_days == low_days_of(plan, tower)
+    }
+  }
+
+  towers = plan.district.towers
+  var risks = List<Risk>()
+  for tower in 0..towers.size {
+    low_days = low_days_of(plan, tower)
+    if not low_days.is_empty() { risks.push(describe(plan, tower, low_days)) }
+  }
+
+  risks.sorted_by(risk => (-towers[risk.tower].behind.size, risk.low_days[0]))
+}
+
+fn causes(plan: Plan, tower: Int, low_days: [Int]) -> List<Cause> {
+  round_trip = plan.district.round_trip_minutes(tower) else return [:no_road]
+  if round_trip > plan.district.tanker.daylight_minutes() { return [:too_far] }
+
+  var found = List<Cause>()
+  if low_days.has(0) { found.push(:already_low) }
+  unavoidable = low_days_if_filled_daily(plan.district.towers[tower].tank)
+  if unavoidable.any(day => day > 0) { found.push(:small_tank) }
+
+  avoidable = low_days.filter(day => not unavoidable.has(day))
+  first = avoidable.first() else return found
+  lacks_fuel = avoidable.has(watched_days - 1) and is_stock_gone_by(plan, tower)
+  is_served_late = plan.deliveries(tower)[first..].any(liters => liters > 0)
+  if is_served_late or not lacks_fuel { found.push(:no_time) }
+  if lacks_fuel { found.push(:no_fuel) }
+  found
+}
+
+fn low_days_if_filled_daily(tank: Tank) -> List<Int> {
+  var mornings = tank.mornings([])
+  for day in 0..plan_days {
+    mornings.push(tank.next_morning(mornings[day], tank.room(mornings[day])))
+  }
+
+  days_where(mornings, morning => tank.is_at_risk(morning))
+}
+
+// Fuel that went to a lower rank was there for this tower, so it isn't counted as gone.
+fn is_stock_gone_by(plan: Plan, tower: Int) -> Bool {
+  stock = plan.district.stock else return false
+  towers = plan.district.towers
+  var used = 0
+  for run in plan.runs {
+    for visit in run.visits {
+      stop = visit.stop
+      if towers[stop.tower].behind.size >= towers[tower].behind.size { used += stop.liters }
+    }
+  }
+
+  used == stock
+}

@@ -1,0 +1,40 @@
+import ./district { District }
+import ./planner { plan_runs }
+import ./samples { district_of, three_towers, tower_row }
+
+fn causes_in(district: District) -> List<(Int, List<Cause>)> {
+  all(plan_runs(district)).map(risk => (risk.tower, risk.causes))
+}
+
+test "nothing is at risk when every tower is served in time" {
+  expect all(plan_runs(three_towers(151, 400, 1000))).is_empty()
+}
+
+test "a tower that's already low is at risk until the day after its delivery" {
+  expect all(plan_runs(three_towers(150, 1000, 30))) == [
+    Risk { tower: 0, low_days: [0], dry_days: [], causes: [:already_low] },
+    Risk { tower: 2, low_days: [0], dry_days: [0], causes: [:already_low] },
+  ]
+}
+
+test "a tower that the fuel doesn't reach has its days at the reserve, and then runs dry" {
+  expect all(plan_runs(District { ..three_towers(700, 1000, 1000), stock: 0 }))
+    == [Risk { tower: 0, low_days: [11, 12, 13, 14], dry_days: [13, 14], causes: [:no_fuel] }]
+}
+
+test "a tower that's out of reach only matters if it needs fuel" {
+  rows = [tower_row("A", 400), tower_row("B", 400), tower_row("C", 1000)]
+  expect causes_in(district_of(rows, "depot,B,400")) == [(0, [:no_road]), (1, [:too_far])]
+}
+
+test "a tank that can't hold two days' fuel above its reserve is too small" {
+  expect causes_in(district_of(["A,200,100,200,,5,10,"], "depot,A,60")) == [(0, [:small_tank])]
+  expect causes_in(district_of(["A,201,100,201,,5,10,"], "depot,A,60")).is_empty()
+}
+
+test "a tower may lack time, and then fuel" {
+  district = district_of([tower_row("A", 155), tower_row("B", 160)], "depot,A,200\ndepot,B,200")
+  expect causes_in(district) == [(1, [:no_time])]
+  expect causes_in(District { ..district, stock: 500 })
+    == [(1, [:no_time, :no_fuel]), (0, [:no_fuel])]
+}
