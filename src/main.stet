@@ -6,6 +6,7 @@ import time
 import ./district { District, JobMinutes, MinuteOfDay, Tanker, TankerLiters }
 import ./planner
 import ./report
+import ./risk
 import ./roads
 import ./sheet { Mistake }
 import ./tank { Liters, watched_days }
@@ -97,9 +98,10 @@ fn main() -> u8 {
   }
 
   plan = planner.plan_runs(district)
-  io.with_stdout(add => add(report.text(plan, start))) catch e {
+  risks = risk.all(plan)
+  io.with_stdout(add => add(report.text(plan, risks, start))) catch e {
     return report_error(3, "the plan is incomplete: {e.text()}")
   }
 
-  0
+  if risks.is_empty() { 0 } else { 1 }
 }

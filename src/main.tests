@@ -36,10 +36,42 @@ test "prints the runs, with liters for each stop" with scenarios {
     Loaded 2,549 L = delivered 882 L + returned 1,667 L.
     The depot has 618 L left of 1,500 L.
 
+    TANKS, in liters
+
+    Tower  Relays for  Burn/day  Reserve  Start  Delivered  End  Low if left
+    Kuje            0        50      100    400        451  151  Tue 12 Jan
+    Kwali           0        50      100    420        431  151  Wed 13 Jan
+
+    AT RISK through Thu 21 Jan
+
+    None.
+
     """
   with_sheets(() => {
     expect run("--tanker 2000 --stock 1500 --start 2027-01-07")
       == CommandResult { stdout: expected }
+  })
+}
+
+test "the towers at risk are listed, relays first, and the exit code is 1" with scenarios {
+  expected = """
+    AT RISK through Thu 21 Jan
+
+    Kwali may be at or below its reserve: Thu 7 Jan, Tue 19 Jan to Thu 21 Jan.
+      It may run dry: Thu 21 Jan.
+      It may reach its reserve before the first run can arrive.
+      The depot's fuel runs out.
+      It relays for Kuje.
+
+    Kuje may be at or below its reserve: Tue 12 Jan to Thu 21 Jan.
+      It may run dry: Thu 14 Jan to Thu 21 Jan.
+      The depot's fuel runs out.
+
+    """
+  with_sheets(() => {
+    write_file("towers.csv", towers_sheet.replace("420,,5,10,", "120,,5,10,Kuje"))
+    result = run("--tanker 2000 --stock 600 --start 2027-01-07")
+    expect result.exit_code == 1 and result.stdout.ends_with(expected)
   })
 }
 

@@ -3,11 +3,26 @@ import time
 import unicode
 import zone
 import ./plan { Plan }
-import ./tank { plan_days }
+import ./risk { Risk }
+import ./tank { liter, plan_days, watched_days }
 
 fn day_name(start: time.Date, day: Int) -> Text {
   date = start.plus_days(day) else panic("the command refuses a start that's too late")
   zone.format("%a %-d %b", date.start_of_day())
+}
+
+// Joins neighboring days, as in "Thu 7 Jan to Sat 9 Jan, Mon 11 Jan".
+fn day_ranges(start: time.Date, days: [Int]) -> Text {
+  var text = ""
+  for day in days {
+    if not days.has(day - 1) {
+      text += "{if text.is_empty() { "" } else { ", " }}{day_name(start, day)}"
+    } else if not days.has(day + 1) {
+      text += " to {day_name(start, day)}"
+    }
+  }
+
+  text
 }
 
 pub fn clock(minute: Int) -> Text { "{(minute / 60).zero_pad(2)}:{(minute % 60).zero_pad(2)}" }
@@ -42,8 +57,60 @@ fn fuel_totals(plan: Plan) -> Text {
   text
 }
 
-pub fn text(plan: Plan, start: time.Date) -> Text {
-  title = "RUNS from {day_name(start, 0)} {start.year} to {day_name(start, plan_days - 1)}\n"
-  runs = if plan.runs.is_empty() { "None.\n" } else { runs_table(plan, start) }
-  [title, runs, fuel_totals(plan)].join("\n")
+// Levels are rounded down and burns up, so that no tank looks safer than it is.
+fn tanks_table(plan: Plan, start: time.Date) -> Text {
+  var rows: List<List<Text>> = [
+    ["Tower", "Relays for", "Burn/day", "Reserve", "Start", "Delivered", "End", "Low if left"],
+  ]
+  for index, tower in plan.district.towers {
+    tank = tower.tank
+    delivered = plan.deliveries(index)
+    figures = [
+      tower.behind.size,
+      tank.daily_burn.ceil_div(liter),
+      tank.reserve,
+      tank.opening / liter,
+      delivered.sum(),
+      tank.mornings(delivered)[plan_days].least / liter,
+    ]
+
+    due = tank.mornings(List.filled(plan_days, 0)).find_where(morning => tank.is_at_risk(morning))
+    var row: List<Text> = [tower.name]
+    row.append(figures.map(figure => figure.with_commas()))
+    row.push(if due is some(day) { day_name(start, day) } else { "-" })
+    rows.push(row)
+  }
+
+  unicode.format_table(rows, [:left, :right, :right, :right, :right, :right, :right])
+}
+
+fn risk_entry(plan: Plan, risk: Risk, start: time.Date) -> Text {
+  towers = plan.district.towers
+  tower = towers[risk.tower]
+  var text = "{tower.name} may be at or below its reserve: {day_ranges(start, risk.low_days)}.\n"
+  if not risk.dry_days.is_empty() {
+    text += "  It may run dry: {day_ranges(start, risk.dry_days)}.\n"
+  }
+
+  for cause in risk.causes { text += "  {cause.text}\n" }
+  if not tower.behind.is_empty() {
+    text += "  It relays for {tower.behind.map(behind => towers[behind].name).join(", ")}.\n"
+  }
+
+  text
+}
+
+pub fn text(plan: Plan, risks: [Risk], start: time.Date) -> Text {
+  var sections: List<Text> = [
+    "RUNS from {day_name(start, 0)} {start.year} to {day_name(start, plan_days - 1)}\n",
+    if plan.runs.is_empty() { "None.\n" } else { runs_table(plan, start) },
+    fuel_totals(plan),
+    "TANKS, in liters\n",
+    tanks_table(plan, start),
+    "AT RISK through {day_name(start, watched_days - 1)}\n",
+  ]
+
+  for risk in risks { sections.push(risk_entry(plan, risk, start)) }
+  if risks.is_empty() { sections.push("None.\n") }
+  sections.join("\n")
 }
