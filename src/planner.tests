@@ -1,4 +1,9 @@
-import ./samples { district_of, tower_row }
+import random
+import ./district { Tanker }
+import ./risk
+import ./roads { Site }
+import ./samples { district_of, random_district, tower_row }
+import ./tank { Tank, liter }
 
 fn liters_per_tower(district: District) -> List<Int> {
   plan = plan_runs(district)
@@ -17,4 +22,101 @@ test "when a day has time for one tower, the relay gets it" {
   rows = [tower_row("B", 110), tower_row("A", 160, "B")]
   runs = plan_runs(district_of(rows, "depot,A,200\ndepot,B,200")).runs
   expect runs.map(run => (run.day, run.visits[0].stop.tower)) == [(0, 1), (1, 0)]
+}
+
+fn low_days(plan: Plan, tower: Int) -> List<Int> {
+  risk.all(plan).first_where(found => found.tower == tower)?.low_days else []
+}
+
+test "a driver who follows the plan has the time and the fuel for it" (seed: u64) {
+  district = random_district(seed)
+  var depot = district.stock else 1_000_000_000, back_at = (0, 0)
+  for run in plan_runs(district).runs {
+    expect (run.day, run.starts) >= back_at and run.starts >= 7 * 60 and run.day < 14
+    expect run.loaded <= depot and run.loaded <= district.tanker.capacity
+    var on_board = run.loaded, leaves = run.starts + 30, site = Site.depot
+    for visit in run.visits {
+      expect visit.arrives == leaves + district.roads.drive(site, :tower(visit.stop.tower))
+      on_board -= visit.stop.liters
+      expect on_board >= 0
+      leaves = visit.arrives + 20
+      site = :tower(visit.stop.tower)
+    }
+
+    expect run.ends == leaves + district.roads.drive(site, :depot) and run.ends <= 18 * 60
+    expect run.returned == on_board
+    depot += on_board - run.loaded
+    back_at = (run.day, run.ends)
+  }
+}
+
+test "whenever the grid fails, no tank spills, or is low on a day that isn't listed" (seed: u64) {
+  plan = plan_runs(random_district(seed))
+  var rng = random.new(seed)
+  for index, tower in plan.district.towers {
+    listed = low_days(plan, index)
+    var level: Int = tower.tank.opening
+    for day in 0..=14 {
+      var unburned: Int = tower.tank.daily_burn, lowest = level
+      visits = plan.runs.filter(run => run.day == day).flat_map(run => run.visits)
+      for visit in visits.filter(visit => visit.stop.tower == index) {
+        burned = unburned * rng.below(3) / 2
+        unburned -= burned
+        level = max(level - burned, 0)
+        lowest = min(lowest, level)
+        level += visit.stop.liters * liter
+        expect level <= tower.tank.capacity * liter
+      }
+
+      level = max(level - unburned, 0)
+      expect min(lowest, level) > tower.tank.reserve * liter or listed.has(day)
+    }
+  }
+}
+
+// The same tanks, with a tanker that has time for everything.
+fn with_time_to_spare(district: District) -> District {
+  names = district.towers.map(tower => tower.name)
+  District {
+    ..district,
+    roads: roads.read("from,to,minutes\n" + names.map(name => "depot,{name},1\n").join(""), names),
+    tanker: Tanker { ..district.tanker, load_minutes: 1, stop_minutes: 1 },
+  }
+}
+
+// With three days of fuel above its reserve, any day's delivery can save the next.
+fn is_roomy(tank: Tank) -> Bool {
+  (tank.capacity - tank.reserve - 1) * liter > 3 * tank.daily_burn
+}
+
+test "with fuel and time enough, no tower is at risk after the first day" (seed: u64) {
+  plan = plan_runs(District { ..with_time_to_spare(random_district(seed)), stock: none })
+  for index, tower in plan.district.towers {
+    if is_roomy(tower.tank) { expect low_days(plan, index).all(day => day == 0) }
+  }
+}
+
+test "no tower gets fuel while a relay that it depends on lacks any" (seed: u64) {
+  plan = plan_runs(with_time_to_spare(random_district(seed)))
+  for index, relay in plan.district.towers {
+    if is_roomy(relay.tank) and relay.behind.any(tower => plan.deliveries(tower).sum() > 0) {
+      expect low_days(plan, index).all(day => day == 0)
+    }
+  }
+}
+
+test "a relay does as well as it would if no lower tower needed anything" (seed: u64) {
+  district = random_district(seed)
+  plan = plan_runs(district)
+  for index, relay in district.towers {
+    if relay.behind.is_empty() or low_days(plan, index).is_empty() { continue }
+    var alone = copy district
+    for edit tower in alone.towers {
+      if tower.behind.size < relay.behind.size {
+        tower.tank = Tank { capacity: 1, reserve: 0, daily_burn: 0, opening: liter }
+      }
+    }
+
+    expect low_days(plan_runs(alone), index).size >= low_days(plan, index).size
+  }
 }

@@ -1,4 +1,5 @@
 // Small districts for the tests of several modules.
+import random
 import time
 import ./district { District, Tanker }
 import ./roads
@@ -31,4 +32,37 @@ pub fn three_towers(a: Int, b: Int, c: Int) -> District {
     [tower_row("A", a), tower_row("B", b), tower_row("C", c)],
     "depot,A,60\nA,B,10\nB,C,10",
   )
+}
+
+// A district of odd tanks, chains of relays and uneven roads, which may be short of fuel or time.
+// A tower only relays for later ones.
+pub fn random_district(seed: u64) -> District {
+  var rng = random.new(seed), tower_rows = List<Text>(), road_rows = ""
+  count = 1 + rng.below(10)
+  longest_road = 10 + rng.below(150)
+  for tower in 0..count {
+    capacity = 100 + rng.below(1500)
+    levels = "{capacity},{rng.below(capacity / 4)},{rng.below(capacity + 1)},"
+    burn = "{rng.below(8)}.{rng.below(10)},{rng.below(25)}"
+    var relays_for = ""
+    for later in tower + 1..count {
+      if rng.below(5) == 0 { relays_for += "T{later};" }
+    }
+
+    tower_rows.push("T{tower},{levels},{burn},{relays_for}\n")
+    road_rows += "T{tower},depot,{rng.below(2 * longest_road)}\n"
+    if rng.below(3) == 0 {
+      road_rows += "depot,T{tower},{rng.below(2 * longest_road)}\n"
+    }
+
+    if tower > 0 {
+      road_rows += "T{tower},T{rng.below(tower)},{rng.below(longest_road)}\n"
+    }
+  }
+
+  District {
+    ..district_of(tower_rows, road_rows),
+    tanker: Tanker { ..tanker, capacity: 100 + rng.below(3000) },
+    stock: if rng.below(2) == 0 { none } else { rng.below(600 * count) },
+  }
 }
