@@ -27,13 +27,10 @@ test "prints the runs, with liters for each stop" with scenarios {
     Run  Day         Time   Place  Liters
       1  Mon 11 Jan  07:00  depot   1,500  loaded
                      08:30  Kuje      451  needed
-                     10:00  depot   1,049  returned
+                     09:15  Kwali     431  needed
+                     11:00  depot     618  returned
 
-      2  Tue 12 Jan  07:00  depot   1,049  loaded
-                     08:45  Kwali     431  needed
-                     10:30  depot     618  returned
-
-    Loaded 2,549 L = delivered 882 L + returned 1,667 L.
+    Loaded 1,500 L = delivered 882 L + returned 618 L.
     The depot has 618 L left of 1,500 L.
 
     TANKS, in liters

@@ -2,6 +2,7 @@
 import ./district { District }
 import ./plan { Plan }
 import ./schedule { Schedule }
+import ./shorten { shorten }
 import ./urgent
 
 // Groups the towers by how many others depend on them, most first. A relay always comes before a
@@ -16,5 +17,6 @@ fn ranks(district: District) -> List<List<Int>> {
 pub fn plan_runs(district: District) -> Plan {
   var schedule = Schedule()
   for rank in ranks(district) { urgent.protect(edit schedule, district, rank) }
+  shorten(edit schedule, district)
   Plan(district, schedule)
 }

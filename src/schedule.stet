@@ -35,7 +35,8 @@ fn Route.minutes(self, district: District) -> Int {
   total
 }
 
-// Returns the position where a new stop adds the least driving, and how many minutes that is.
+// Returns the position where a new stop adds the least driving, and how many minutes that is. In a
+// tie the new stop comes later, since the stops that were placed first are the more pressing.
 fn Route.shortest_detour(self, district: District, tower: Int) -> (Int, Int) {
   var best = (0, Int.max_value())
   for position in 0..=@stops.size {
@@ -43,7 +44,7 @@ fn Route.shortest_detour(self, district: District, tower: Int) -> (Int, Int) {
     detour = district.roads.drive(before, :tower(tower))
       + district.roads.drive(:tower(tower), after)
       - district.roads.drive(before, after)
-    if detour < best.1 { best = (position, detour) }
+    if detour <= best.1 { best = (position, detour) }
   }
 
   best
@@ -53,6 +54,10 @@ pub fn Schedule.new() -> Schedule { Schedule { days: List.filled(plan_days, List
 
 pub fn Schedule.minutes_on(self, district: District, day: Int) -> Int {
   @days[day].sum(route => route.minutes(district))
+}
+
+pub fn Schedule.minutes(self, district: District) -> Int {
+  @days.sum(routes => routes.sum(route => route.minutes(district)))
 }
 
 // The liters that this tower gets on each day.

@@ -10,7 +10,7 @@ fn route_to(tower: Int, liters: Int) -> Route { Route { stops: [Stop { tower, li
 
 test "a tower can join a run or have its own" {
   expect with_first_day([route_to(2, 500)]).slots(three_towers(0, 0, 0), 0, 0) == [
-    Slot { day: 0, place: :new_stop(0, 0), minutes: 20, spare: 1500 },
+    Slot { day: 0, place: :new_stop(0, 1), minutes: 20, spare: 1500 },
     Slot { day: 0, place: :new_route, minutes: 170, spare: 2000 },
   ]
 }

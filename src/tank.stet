@@ -88,3 +88,20 @@ pub fn Tank.lacking(self, delivered: [Int], day: Int, due: Int) -> Int {
   left = levels[day].least + delivered[day..due].sum() * liter - (due - day + 1) * @daily_burn
   (@reserve * liter - left) / liter + 1
 }
+
+// How far the tank is from being safe on this day, which is 0 if it's safe.
+pub fn Tank.shortfall(self, morning: Level) -> Int {
+  claim (result > 0) == @is_at_risk(morning)
+
+  max(@reserve * liter + @daily_burn + 1 - morning.least, 0)
+}
+
+// The first day on which `delivered` leaves the tank further from safe than `other` does.
+pub fn Tank.first_worse_day(self, delivered: [Int], other: [Int]) -> Int? {
+  others = @mornings(other)
+  for day, morning in @mornings(delivered) {
+    if @shortfall(morning) > @shortfall(others[day]) { return day }
+  }
+
+  none
+}

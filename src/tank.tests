@@ -42,3 +42,8 @@ test "what's lacking is just enough to stay above the reserve" {
   expect tank_with(300).lacking([0, 0, 100, 0], 1, 4) == 1
   expect tank_with(0).lacking([0, 0], 1, 2) == 221
 }
+
+test "less fuel is only worse on a day that's at risk" {
+  expect tank_with(300).first_worse_day([0, 0], [100, 0]) is none
+  expect tank_with(300).first_worse_day([0, 0, 0, 0], [0, 0, 5, 0]) == 3
+}

@@ -1,0 +1,57 @@
+// Cuts the time on the road, by moving deliveries to runs that pass nearby.
+import ./district { District }
+import ./schedule { Schedule, Slot, Stop }
+import ./tank { plan_days }
+
+// No tower ends up closer to harm on any day, and none gets more fuel in all.
+pub fn shorten(edit schedule: Schedule, district: District) {
+  loop {
+    minutes_before = schedule.minutes(district)
+
+    // Moving a whole run's towers at once saves its drive, which no single move would.
+    runs =
+      schedule.days.flat_map(routes => routes.map(route => route.stops.map(stop => stop.tower)))
+    for towers in runs {
+      move_if_shorter(edit schedule, district, towers)
+      for tower in towers { move_if_shorter(edit schedule, district, [tower]) }
+    }
+
+    if schedule.minutes(district) == minutes_before { return }
+  }
+}
+
+fn move_if_shorter(edit schedule: Schedule, district: District, towers: [Int]) {
+  var trial = copy schedule
+  for tower in towers {
+    for day in 0..plan_days { trial.cancel(day, tower) }
+  }
+
+  for tower in towers {
+    if not serve_again(edit trial, district, tower, schedule.deliveries(tower)) { return }
+  }
+
+  if trial.minutes(district) < schedule.minutes(district) { schedule = trial }
+}
+
+data Offer { slot: Slot, liters: Int }
+
+// Takes the slots that cost the fewest minutes per liter, until the tower is as safe as it was with
+// the `earlier` deliveries. Returns false if it can't be.
+fn serve_again(edit schedule: Schedule, district: District, tower: Int, earlier: [Int]) -> Bool {
+  tank = district.towers[tower].tank
+  loop {
+    delivered = schedule.deliveries(tower)
+    due = tank.first_worse_day(delivered, earlier) else return true
+    var offers = List<Offer>()
+    for day in reverse 0..due {
+      wanted = min(earlier.sum() - delivered.sum(), tank.extra_room(delivered, day))
+      if wanted == 0 { continue }
+      for slot in schedule.slots(district, day, tower) {
+        offers.push(Offer { slot, liters: min(wanted, slot.spare) })
+      }
+    }
+
+    best = offers.min_by(offer => F64(offer.slot.minutes) / F64(offer.liters)) else return false
+    schedule.deliver(best.slot, Stop { tower, liters: best.liters })
+  }
+}
