@@ -13,10 +13,69 @@ fn ranks(district: District) -> List<List<Int>> {
   by_dependents.filter(rank => not rank.is_empty()).reversed()
 }
 
+// How badly some towers fare. The fields are compared in order, and less is better.
+data Harm { dry_days: Int = 0, low_days: Int = 0, shortfall: Int = 0 }
+Harm is Ordered
+
+fn harm_to(towers: [Int], district: District, schedule: Schedule) -> Harm {
+  var harm = Harm {}
+  for tower in towers {
+    tank = district.towers[tower].tank
+    mornings = tank.mornings(schedule.deliveries(tower))
+    harm.dry_days += mornings.count(morning => tank.may_run_dry(morning))
+    harm.low_days += mornings.count(morning => tank.is_at_risk(morning))
+    harm.shortfall += mornings.sum(morning => tank.shortfall(morning))
+  }
+
+  harm
+}
+
+// Shortens the runs and offers the saved time to the ranks in order, for as long as that helps.
+// Shorter runs tend to fill the early days, so they're only kept if they do help.
+fn make_time(edit schedule: Schedule, district: District, ranks: [List<Int>]) {
+  towers = ranks.flat_map(rank => rank)
+  loop {
+    harm = harm_to(towers, district, schedule)
+    if harm == Harm {} { return }
+    var trial = copy schedule
+    shorten(edit trial, district)
+    for rank in ranks { urgent.protect(edit trial, district, rank) }
+    if harm_to(towers, district, trial) >= harm { return }
+    schedule = trial
+  }
+}
+
+// A relay can crowd out a lower tower needlessly, by loading up on a day when it could have waited.
+// This plans the ranks again as equals, and keeps that if it helps and no higher tower loses by it.
+fn share_time(edit schedule: Schedule, district: District, ranks: [List<Int>]) {
+  towers = ranks.flat_map(rank => rank)
+  harm = harm_to(towers, district, schedule)
+  if harm == Harm {} { return }
+
+  // Short fuel is never shared between ranks.
+  if schedule.in_stock(district, 1) == 0 { return }
+
+  var trial = Schedule()
+  urgent.protect(edit trial, district, towers)
+  make_time(edit trial, district, [towers])
+  is_fair = ranks[..ranks.size - 1].all(rank => rank.all(tower => {
+    tank = district.towers[tower].tank
+    tank.first_worse_day(trial.deliveries(tower), schedule.deliveries(tower)) is none
+  }))
+
+  if is_fair and harm_to(towers, district, trial) < harm { schedule = trial }
+}
+
 // Each rank gets its fuel and its time for the whole plan before the next is looked at.
 pub fn plan_runs(district: District) -> Plan {
   var schedule = Schedule()
-  for rank in ranks(district) { urgent.protect(edit schedule, district, rank) }
+  all_ranks = ranks(district)
+  for at, rank in all_ranks {
+    urgent.protect(edit schedule, district, rank)
+    make_time(edit schedule, district, all_ranks[..at + 1])
+    share_time(edit schedule, district, all_ranks[..at + 1])
+  }
+
   shorten(edit schedule, district)
   Plan(district, schedule)
 }

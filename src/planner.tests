@@ -24,6 +24,20 @@ test "when a day has time for one tower, the relay gets it" {
   expect runs.map(run => (run.day, run.visits[0].stop.tower)) == [(0, 1), (1, 0)]
 }
 
+test "time that's saved by sharing a run goes to a tower that had none" {
+  rows = [tower_row("A", 200), tower_row("B", 240, "C"), tower_row("C", 250)]
+  district =
+    district_of(rows + [tower_row("D", 160, "A")], "depot,D,200\nD,A,5\nD,B,5\ndepot,C,200")
+  expect risk.all(plan_runs(district)).is_empty()
+  expect liters_per_tower(district) == [651, 611, 601, 691]
+}
+
+test "a relay that can wait for most of its fuel leaves room for the tower behind it" {
+  district = district_of([tower_row("A", 160, "B"), tower_row("B", 160)], "depot,A,200\nA,B,5")
+  plan = plan_runs(District { ..district, tanker: Tanker { ..district.tanker, capacity: 700 } })
+  expect risk.all(plan).is_empty()
+}
+
 fn low_days(plan: Plan, tower: Int) -> List<Int> {
   risk.all(plan).first_where(found => found.tower == tower)?.low_days else []
 }
@@ -96,13 +110,21 @@ test "with fuel and time enough, no tower is at risk after the first day" (seed:
   }
 }
 
-test "no tower gets fuel while a relay that it depends on lacks any" (seed: u64) {
+fn expect_relays_are_fueled_first(seed: u64) {
   plan = plan_runs(with_time_to_spare(random_district(seed)))
   for index, relay in plan.district.towers {
     if is_roomy(relay.tank) and relay.behind.any(tower => plan.deliveries(tower).sum() > 0) {
       expect low_days(plan, index).all(day => day == 0)
     }
   }
+}
+
+test "no tower gets fuel while a relay that it depends on lacks any" (seed: u64) {
+  expect_relays_are_fueled_first(seed)
+}
+
+test "the last liters of a relay that runs dry aren't passed down past another relay" {
+  expect_relays_are_fueled_first(4294967316)
 }
 
 test "a relay does as well as it would if no lower tower needed anything" (seed: u64) {

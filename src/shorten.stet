@@ -1,7 +1,7 @@
 // Cuts the time on the road, by moving deliveries to runs that pass nearby.
 import ./district { District }
 import ./schedule { Schedule, Slot, Stop }
-import ./tank { plan_days }
+import ./tank { plan_days, watched_days }
 
 // No tower ends up closer to harm on any day, and none gets more fuel in all.
 pub fn shorten(edit schedule: Schedule, district: District) {
@@ -44,7 +44,8 @@ fn serve_again(edit schedule: Schedule, district: District, tower: Int, earlier:
     due = tank.first_worse_day(delivered, earlier) else return true
     var offers = List<Offer>()
     for day in reverse 0..due {
-      wanted = min(earlier.sum() - delivered.sum(), tank.extra_room(delivered, day))
+      needed = min(earlier.sum() - delivered.sum(), tank.lacking(delivered, day, watched_days - 1))
+      wanted = min(needed, tank.extra_room(delivered, day))
       if wanted == 0 { continue }
       for slot in schedule.slots(district, day, tower) {
         offers.push(Offer { slot, liters: min(wanted, slot.spare) })

@@ -96,12 +96,16 @@ pub fn Tank.shortfall(self, morning: Level) -> Int {
   max(@reserve * liter + @daily_burn + 1 - morning.least, 0)
 }
 
-// The first day on which `delivered` leaves the tank further from safe than `other` does.
+// The first day on which `delivered` leaves the tank further from safe than `other` does. Fuel that
+// a dry tank burns at once doesn't show in its level, so less fuel is also worse if it ends at
+// risk.
 pub fn Tank.first_worse_day(self, delivered: [Int], other: [Int]) -> Int? {
+  levels = @mornings(delivered)
   others = @mornings(other)
-  for day, morning in @mornings(delivered) {
+  for day, morning in levels {
     if @shortfall(morning) > @shortfall(others[day]) { return day }
   }
 
-  none
+  last = delivered.size
+  if @is_at_risk(levels[last]) and delivered.sum() < other.sum() { last } else { none }
 }

@@ -46,4 +46,5 @@ test "what's lacking is just enough to stay above the reserve" {
 test "less fuel is only worse on a day that's at risk" {
   expect tank_with(300).first_worse_day([0, 0], [100, 0]) is none
   expect tank_with(300).first_worse_day([0, 0, 0, 0], [0, 0, 5, 0]) == 3
+  expect tank_with(0).first_worse_day([0, 0], [40, 0]) == 2
 }
