@@ -7,14 +7,16 @@ pub const minutes_per_day = 24 * 60
 
 pub type MinuteOfDay = Int where 0 <= it < minutes_per_day
 pub type JobMinutes = Int where 1 <= it <= minutes_per_day
+pub type DetourMinutes = Int where 0 <= it <= minutes_per_day
 pub type TankerLiters = Int where 1 <= it <= max_liters
 
 pub data Tanker {
   capacity: TankerLiters,
   first_minute: MinuteOfDay,
   last_minute: MinuteOfDay,
-  load_minutes: JobMinutes,  // at the depot, before each run
-  stop_minutes: JobMinutes,  // at each tower
+  load_minutes: JobMinutes,       // at the depot, before each run
+  stop_minutes: JobMinutes,       // at each tower
+  nearby_minutes: DetourMinutes,  // the most driving that a top-up may add
 }
 
 // `stock` is the depot's fuel for the whole plan, or none if there's as much as is wanted.

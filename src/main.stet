@@ -3,7 +3,7 @@ import cli
 import io
 import system
 import time
-import ./district { District, JobMinutes, MinuteOfDay, Tanker, TankerLiters }
+import ./district { DetourMinutes, District, JobMinutes, MinuteOfDay, Tanker, TankerLiters }
 import ./planner
 import ./report
 import ./risk
@@ -22,6 +22,7 @@ data Options {
   daylight: Daylight = Daylight { first: 7 * 60, last: 18 * 60 },  // when the tanker may work
   load_minutes: JobMinutes = 30,  // the time to load before each run
   stop_minutes: JobMinutes = 30,  // the time at each tower
+  nearby_minutes: DetourMinutes = 30,  // the most driving that a top-up may add
 }
 
 Options is cli.Cli {
@@ -78,6 +79,7 @@ fn read_district(options: Options, start: time.Date) -> District {
     last_minute: options.daylight.last,
     load_minutes: options.load_minutes,
     stop_minutes: options.stop_minutes,
+    nearby_minutes: options.nearby_minutes,
   }
 
   District { towers: all, roads: network, tanker, stock: options.stock }

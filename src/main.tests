@@ -26,18 +26,18 @@ test "prints the runs, with liters for each stop" with scenarios {
 
     Run  Day         Time   Place  Liters
       1  Mon 11 Jan  07:00  depot   1,500  loaded
-                     08:30  Kuje      451  needed
-                     09:15  Kwali     431  needed
-                     11:00  depot     618  returned
+                     08:30  Kuje      800  451 needed + 349 top-up
+                     09:15  Kwali     700  431 needed + 269 top-up
+                     11:00  depot       0  returned
 
-    Loaded 1,500 L = delivered 882 L + returned 618 L.
-    The depot has 618 L left of 1,500 L.
+    Loaded 1,500 L = delivered 1,500 L + returned 0 L.
+    The depot has 0 L left of 1,500 L.
 
     TANKS, in liters
 
     Tower  Relays for  Burn/day  Reserve  Start  Delivered  End  Low if left
-    Kuje            0        50      100    400        451  151  Tue 12 Jan
-    Kwali           0        50      100    420        431  151  Wed 13 Jan
+    Kuje            0        50      100    400        800  500  Tue 12 Jan
+    Kwali           0        50      100    420        700  420  Wed 13 Jan
 
     AT RISK through Thu 21 Jan
 

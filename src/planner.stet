@@ -3,6 +3,7 @@ import ./district { District }
 import ./plan { Plan }
 import ./schedule { Schedule }
 import ./shorten { shorten }
+import ./top_up { top_up }
 import ./urgent
 
 // Groups the towers by how many others depend on them, most first. A relay always comes before a
@@ -76,6 +77,9 @@ pub fn plan_runs(district: District) -> Plan {
     share_time(edit schedule, district, all_ranks[..at + 1])
   }
 
+  // Whatever the last shortening saves is offered to the towers in need before any top-up.
   shorten(edit schedule, district)
+  for rank in all_ranks { urgent.protect(edit schedule, district, rank) }
+  top_up(edit schedule, district)
   Plan(district, schedule)
 }

@@ -5,9 +5,14 @@ import ./roads { Site }
 import ./samples { district_of, random_district, tower_row }
 import ./tank { Tank, liter }
 
+// The liters that each tower gets, apart from top-ups.
 fn liters_per_tower(district: District) -> List<Int> {
-  plan = plan_runs(district)
-  List.filled_by(district.towers.size, tower => plan.deliveries(tower).sum())
+  var liters = List.filled(district.towers.size, 0)
+  for visit in plan_runs(district).runs.flat_map(run => run.visits) {
+    liters[visit.stop.tower] += visit.stop.liters - visit.stop.top_up
+  }
+
+  liters
 }
 
 test "short fuel goes down a chain of relays in order, even if the last tower is the lowest" {

@@ -4,6 +4,7 @@ import unicode
 import zone
 import ./plan { Plan }
 import ./risk { Risk }
+import ./schedule { Stop }
 import ./tank { liter, plan_days, watched_days }
 
 fn day_name(start: time.Date, day: Int) -> Text {
@@ -27,6 +28,13 @@ fn day_ranges(start: time.Date, days: [Int]) -> Text {
 
 pub fn clock(minute: Int) -> Text { "{(minute / 60).zero_pad(2)}:{(minute % 60).zero_pad(2)}" }
 
+fn purpose(stop: Stop) -> Text {
+  needed = stop.liters - stop.top_up
+  if stop.top_up == 0 { return "needed" }
+  if needed == 0 { return "top-up" }
+  "{needed.with_commas()} needed + {stop.top_up.with_commas()} top-up"
+}
+
 fn runs_table(plan: Plan, start: time.Date) -> Text {
   var rows: List<List<Text>> = [["Run", "Day", "Time", "Place", "Liters"]]
   for index, run in plan.runs {
@@ -34,8 +42,9 @@ fn runs_table(plan: Plan, start: time.Date) -> Text {
     day = day_name(start, run.day)
     rows.push(["{index + 1}", day, clock(run.starts), "depot", run.loaded.with_commas(), "loaded"])
     for visit in run.visits {
-      name = plan.district.towers[visit.stop.tower].name
-      rows.push(["", "", clock(visit.arrives), name, visit.stop.liters.with_commas(), "needed"])
+      stop = visit.stop
+      name = plan.district.towers[stop.tower].name
+      rows.push(["", "", clock(visit.arrives), name, stop.liters.with_commas(), purpose(stop)])
     }
 
     rows.push(["", "", clock(run.ends), "depot", run.returned.with_commas(), "returned"])

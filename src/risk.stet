@@ -85,7 +85,8 @@ fn low_days_if_filled_daily(tank: Tank) -> List<Int> {
   days_where(mornings, morning => tank.is_at_risk(morning))
 }
 
-// Fuel that went to a lower rank was there for this tower, so it isn't counted as gone.
+// Fuel that went to a lower rank or to a top-up was there for this tower, so it isn't counted as
+// gone.
 fn is_stock_gone_by(plan: Plan, tower: Int) -> Bool {
   stock = plan.district.stock else return false
   towers = plan.district.towers
@@ -93,7 +94,9 @@ fn is_stock_gone_by(plan: Plan, tower: Int) -> Bool {
   for run in plan.runs {
     for visit in run.visits {
       stop = visit.stop
-      if towers[stop.tower].behind.size >= towers[tower].behind.size { used += stop.liters }
+      if towers[stop.tower].behind.size >= towers[tower].behind.size {
+        used += stop.liters - stop.top_up
+      }
     }
   }
 

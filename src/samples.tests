@@ -12,6 +12,7 @@ pub const tanker = Tanker {
   last_minute: 18 * 60,
   load_minutes: 30,
   stop_minutes: 20,
+  nearby_minutes: 30,
 }
 
 // A row for a tank of 1,000 liters, with a reserve of 100, that burns 50 a day.

@@ -3,7 +3,8 @@ import ./district { District }
 import ./roads { Site }
 import ./tank { plan_days }
 
-pub data Stop { tower: Int, liters: Int }
+// `top_up` is the part of `liters` that the tower doesn't need yet.
+pub data Stop { tower: Int, liters: Int, top_up: Int = 0 }
 
 // The stops of one run, which starts and ends at the depot.
 pub data Route { stops: List<Stop> }
@@ -100,7 +101,11 @@ pub fn Schedule.deliver(edit self, slot: Slot, stop: Stop) {
 
   edit routes = @days[slot.day]
   match slot.place {
-    :existing_stop(route, position) => routes[route].stops[position].liters += stop.liters
+    :existing_stop(route, position) => {
+      edit planned = routes[route].stops[position]
+      planned.liters += stop.liters
+      planned.top_up += stop.top_up
+    }
     :new_stop(route, position) => routes[route].stops.insert(position, stop)
     :new_route => routes.push(Route { stops: [stop] })
   }

@@ -53,6 +53,10 @@ pub fn Tank.is_at_risk(self, morning: Level) -> Bool {
 
 pub fn Tank.may_run_dry(self, morning: Level) -> Bool { morning.least <= @daily_burn }
 
+pub fn Tank.days_to_burn(self, volume: Int) -> F64 {
+  if @daily_burn == 0 { F64.infinity() } else { F64(volume) / F64(@daily_burn) }
+}
+
 // The whole liters that fit on this day, even if the tanker comes before any outage.
 pub fn Tank.room(self, morning: Level) -> Int {
   (@capacity * liter - morning.most).floor_div(liter)

@@ -6,15 +6,14 @@ import ./tank { liter, watched_days }
 // Gets all of these towers through one day before it looks at the next, so that they share a
 // shortage evenly. It never takes anything from a tower that's already in the schedule.
 pub fn protect(edit schedule: Schedule, district: District, towers: [Int]) {
-  by_urgency = towers.sorted_by(tower => days_of_fuel(district, tower))
+  by_urgency = towers.sorted_by(tower => {
+    tank = district.towers[tower].tank
+    tank.days_to_burn(tank.opening)
+  })
+
   for due in 1..watched_days {
     for tower in by_urgency { protect_on(edit schedule, district, tower, due) }
   }
-}
-
-fn days_of_fuel(district: District, tower: Int) -> F64 {
-  tank = district.towers[tower].tank
-  if tank.daily_burn == 0 { F64.infinity() } else { F64(tank.opening) / F64(tank.daily_burn) }
 }
 
 // Brings more to a stop that's already planned if it can. A new stop goes as late as possible,
