@@ -1,6 +1,7 @@
 // Puts the planner's stages together.
 import ./district { District }
 import ./plan { Plan }
+import ./rescue { rescue_first }
 import ./schedule { Schedule }
 import ./shorten { shorten }
 import ./top_up { top_up }
@@ -80,6 +81,7 @@ pub fn plan_runs(district: District) -> Plan {
   // Whatever the last shortening saves is offered to the towers in need before any top-up.
   shorten(edit schedule, district)
   for rank in all_ranks { urgent.protect(edit schedule, district, rank) }
+  rescue_first(edit schedule, district)
   top_up(edit schedule, district)
   Plan(district, schedule)
 }

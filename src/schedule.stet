@@ -22,12 +22,14 @@ pub type Place =
 
 pub fn Route.liters(self) -> Int { @stops.sum(stop => stop.liters) }
 
+pub fn Route.visits(self, tower: Int) -> Bool { @stops.any(stop => stop.tower == tower) }
+
 // The site at this position, where the depot comes before the first stop and after the last.
 fn Route.site(self, position: Int) -> Site {
   if @stops.get(position) is some(stop) { :tower(stop.tower) } else { :depot }
 }
 
-fn Route.minutes(self, district: District) -> Int {
+pub fn Route.minutes(self, district: District) -> Int {
   var total = district.tanker.load_minutes + @stops.size * district.tanker.stop_minutes
   for position in 0..=@stops.size {
     total += district.roads.drive(@site(position - 1), @site(position))

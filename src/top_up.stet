@@ -1,5 +1,6 @@
 // Spends the fuel and the time that are left once every need has had its turn. It adds no runs.
 import ./district { District }
+import ./rescue
 import ./schedule { Schedule, Stop }
 import ./tank { liter, plan_days }
 
@@ -45,6 +46,7 @@ fn add_nearby_stop(edit schedule: Schedule, district: District, tower: Int) {
     if delivered[day] > 0 { return }
     for slot in schedule.slots(district, day, tower).sorted_by(slot => slot.minutes) {
       if slot.place is not :new_stop(_, _) or slot.minutes > most_minutes { continue }
+      if rescue.is_delayed_by(schedule, district, slot) { continue }
       stop = spare_fuel(schedule, district, tower, day, slot.spare)
       if 4 * stop.liters >= district.towers[tower].tank.capacity {
         return schedule.deliver(slot, stop)
