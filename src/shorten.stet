@@ -7,17 +7,21 @@ import ./tank { plan_days, watched_days }
 pub fn shorten(edit schedule: Schedule, district: District) {
   loop {
     minutes_before = schedule.minutes(district)
-
-    // Moving a whole run's towers at once saves its drive, which no single move would.
-    runs =
-      schedule.days.flat_map(routes => routes.map(route => route.stops.map(stop => stop.tower)))
-    for towers in runs {
-      move_if_shorter(edit schedule, district, towers)
-      for tower in towers { move_if_shorter(edit schedule, district, [tower]) }
-    }
-
+    for towers in groups_to_move(schedule) { move_if_shorter(edit schedule, district, towers) }
     if schedule.minutes(district) == minutes_before { return }
   }
+}
+
+// Each tower alone, and the towers of each run together, which may save a drive that no single move
+// would.
+fn groups_to_move(schedule: Schedule) -> Set<List<Int>> {
+  var groups = Set<List<Int>>()
+  for route in schedule.days.flat_map(routes => routes) {
+    _ = groups.add(route.stops.map(stop => stop.tower))
+    for stop in route.stops { _ = groups.add([stop.tower]) }
+  }
+
+  groups
 }
 
 fn move_if_shorter(edit schedule: Schedule, district: District, towers: [Int]) {
