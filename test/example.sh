@@ -1,0 +1,23 @@
+#!/bin/sh
+# Runs the built program on the example district, as README.md does.
+set -eu
+example=$(dirname "$0")/../example
+
+# Plans with these options, saves the plan in the file out, and checks the exit code.
+expect_exit() {
+  expected=$1
+  shift
+  code=0
+  "$PROGRAM" "$example/towers.csv" "$example/roads.csv" --start 2027-01-07 "$@" > out || code=$?
+  [ "$code" = "$expected" ] || { echo "$*: expected exit code $expected, but got $code"; exit 1; }
+}
+
+expect_exit 0 --tanker 3000
+grep -qx 'Loaded 6,000 L = delivered 6,000 L + returned 0 L.' out
+
+# The three relays are safe, and only towers that nobody depends on go short.
+expect_exit 1 --tanker 3000 --stock 2000
+[ "$(awk '/may be at or below/ { printf "%s ", $1 }' out)" = "Yangoji Abaji Rubochi Dobi " ]
+
+expect_exit 2 --tanker 0
+[ ! -s out ]

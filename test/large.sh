@@ -1,0 +1,35 @@
+#!/bin/sh
+# Plans for 1,000 towers, far more than one tanker can serve, and audits what's printed.
+set -eu
+
+awk 'BEGIN {
+  print "name,capacity,reserve,reading,read_on,burn_per_hour,outage_hours,relays_for"
+  for (n = 1; n <= 1000; n++) {
+    behind = n < 500 ? "T" 2 * n ";T" 2 * n + 1 : ""
+    print "T" n ",1000,150," 200 + n * 37 % 800 ",," 2 + n % 3 "," 8 + n % 17 "," behind
+  }
+}' > towers.csv
+
+awk 'BEGIN {
+  print "from,to,minutes"
+  for (n = 1; n <= 1000; n++) {
+    if (n % 10 == 1) print "depot,T" n "," 20 + n * 13 % 100
+    if (n > 1) print "T" n - 1 ",T" n "," 3 + n * 7 % 15
+  }
+}' > roads.csv
+
+code=0
+timeout 50 "$PROGRAM" towers.csv roads.csv --tanker 5000 --stock 60000 > plan || code=$?
+[ "$code" = 1 ] || { echo "expected exit code 1, but got $code"; exit 1; }
+
+tr -d , < plan | awk '
+  function fail(why) { print why ": " $0; failed = 1 }
+  $NF == "loaded" { runs++; on_board = $(NF - 1); if ($(NF - 3) < "07:00") fail("before daylight") }
+  $1 ~ /^..:..$/ && $2 != "depot" { on_board -= $3; delivered += $3 }
+  $NF == "returned" {
+    if ($3 != on_board || on_board < 0) fail("liters are lost")
+    if ($1 > "18:00") fail("after dark")
+  }
+  $1 ~ /^T[0-9]+$/ && $2 ~ /^[0-9]+$/ { tanks++; if ($7 > 1000) fail("overfilled") }
+  END { exit failed || runs < 14 || tanks != 1000 || delivered > 60000 }
+'
