@@ -12,3 +12,19 @@
 4. When fuel or time is short, a tower that others depend on is protected before the towers behind it.
 5. A tower that may reach its reserve is always listed as at risk.
 6. A top-up never takes fuel or time that a tower needs.
+
+## Other rules that a user would notice
+- A tank that would end a day exactly at its reserve has reached it.
+- Towers are ranked by how many others are behind them, even in unrelated chains. A rank gets its fuel for the whole plan before a lower one gets any, even if the lower one runs dry first.
+- Towers of one rank share a shortage a day at a time, and the one that would run dry first goes first.
+- If a relay can't be saved, such as one with no road, the towers behind it are still served.
+- A tower behind a relay that's at risk is named in the relay's entry. It only has its own entry if its own tank is at risk.
+- The tanker leaves as full as the depot can make it, and what it brings back is stock again.
+- Spare fuel first fills the tanks that are already on a run, and then nearby ones, with relays first in both. An extra stop has to bring at least a quarter of the tank, and no run is made just for top-ups.
+- A tower that's at risk on the day of its delivery is visited as early as that day's runs allow, and no extra stop is put before it.
+- A tank that's nearly full and still can't last gets no stop for less than half a day's fuel.
+- A tower that's out of reach is only listed if its tank is at risk.
+- Names ignore case, and can't have a semicolon. No tower can be named depot.
+- These are refused: a ring of relays, a reading that's above the capacity or dated after the start, a road that's listed twice in one direction, and a junction with only one neighbor, which is probably a misspelled tower.
+- Readings, burn rates and outage hours can have two decimal places. Deliveries are whole liters.
+- To keep sums from overflowing, an amount can be at most a billion liters, a burn rate a million liters an hour, and a road a million minutes.
