@@ -1,14 +1,9 @@
 // The finished plan, with its times and loads. The planner only proposes a schedule, and nothing is
 // printed unless it passes the checks here.
 import ./district { District }
-import ./roads { Site }
-import ./schedule { Route, Schedule, Stop }
+import ./schedule { Schedule }
 import ./tank { plan_days }
-
-pub data Visit { stop: Stop, arrives: Int }
-
-// Times are minutes after midnight. A run starts when its loading does.
-pub data Run { day: Int, starts: Int, ends: Int, loaded: Int, returned: Int, visits: List<Visit> }
+import ./timetable { Run, deliveries_by, runs_of }
 
 pub type Plan { pub readonly district: District, pub readonly runs: List<Run> }
   // Liters loaded equal liters delivered plus liters returned.
@@ -26,6 +21,8 @@ pub type Plan { pub readonly district: District, pub readonly runs: List<Run> }
   }
   // No tank is overfilled.
   claim every index, tower in @district.towers { tower.tank.holds(deliveries_by(@runs, index)) }
+  // A run's times allow for its loading, its stops and every drive.
+  claim every run in @runs { run.follows_roads(@district) }
   // Runs stay within daylight.
   claim every run in @runs {
     0 <= run.day < plan_days
@@ -39,58 +36,12 @@ pub type Plan { pub readonly district: District, pub readonly runs: List<Run> }
 
 pub type BrokenRule = unbalanced_load | out_of_stock | overfilled | after_dark | overlapping_runs
 
-pub fn Run.delivered(self) -> Int { @visits.sum(visit => visit.stop.liters) }
-
 // The liters that this tower gets on each day.
 pub fn Plan.deliveries(self, tower: Int) -> List<Int> { deliveries_by(@runs, tower) }
 
-fn deliveries_by(runs: [Run], tower: Int) -> List<Int> {
-  claim result.size == plan_days
-  claim every day, liters in result {
-    liters == runs.sum(run => if run.day == day { run.liters_for(tower) } else { 0 })
-  }
-
-  List.filled_by(plan_days, day => {
-    runs.sum(run => if run.day == day { run.liters_for(tower) } else { 0 })
-  })
-}
-
-fn Run.liters_for(self, tower: Int) -> Int {
-  @visits.sum(visit => if visit.stop.tower == tower { visit.stop.liters } else { 0 })
-}
-
-fn timed_run(district: District, route: Route, day: Int, starts: Int, loaded: Int) -> Run {
-  var now = starts + district.tanker.load_minutes, site = Site.depot, visits = List<Visit>()
-  for stop in route.stops {
-    now += district.roads.drive(site, :tower(stop.tower))
-    visits.push(Visit { stop, arrives: now })
-    now += district.tanker.stop_minutes
-    site = :tower(stop.tower)
-  }
-
-  ends = now + district.roads.drive(site, :depot)
-  Run { day, starts, ends, loaded, returned: loaded - route.liters(), visits }
-}
-
-// The tanker leaves as full as the depot can make it, and what it brings back is stock again.
-fn timetable(district: District, schedule: Schedule) -> List<Run> {
-  var runs = List<Run>(), used = 0
-  for day, routes in schedule.days {
-    var starts: Int = district.tanker.first_minute
-    for route in routes {
-      full = district.tanker.capacity
-      loaded = if district.stock is some(stock) { min(full, stock - used) } else { full }
-      run = timed_run(district, route, day, starts, loaded)
-      starts = run.ends
-      used += run.delivered()
-      runs.push(run)
-    }
-  }
-
-  runs
-}
-
 fn checked(district: District, take runs: List<Run>) -> Plan {
+  proved require every run in runs { run.follows_roads(district) }
+
   tanker = district.tanker
   var used = 0
   for at, run in runs {
@@ -126,7 +77,27 @@ fn checked(district: District, take runs: List<Run>) -> Plan {
 }
 
 pub fn Plan.new(district: District, schedule: Schedule) -> Plan {
-  checked(district, timetable(district, schedule)) catch rule {
+  checked(district, runs_of(district, schedule)) catch rule {
     panic("the planner broke a rule: {rule.name}")
+  }
+}
+
+// The tanker is never at a tower, or on its way to one or back, outside the daylight hours.
+pub proof fn stops_are_in_daylight(plan: Plan) {
+  spec tanker = plan.district.tanker
+  claim every run in plan.runs {
+    every visit in run.visits {
+      tanker.first_minute + tanker.load_minutes <= visit.arrives
+        and visit.arrives + tanker.stop_minutes <= tanker.last_minute
+    }
+  }
+
+  prove every run in plan.runs {
+    every visit in run.visits {
+      run.starts + tanker.load_minutes <= visit.arrives
+        and visit.arrives + tanker.stop_minutes <= run.ends
+    }
+  } by {
+    timetable.stops_are_within_run(plan.district, run)
   }
 }

@@ -1,4 +1,5 @@
 import ./samples { three_towers }
+import ./schedule { Route, Stop }
 
 fn schedule_of(routes: [[(Int, Int)]]) -> Schedule {
   var schedule = Schedule()
@@ -10,7 +11,7 @@ fn schedule_of(routes: [[(Int, Int)]]) -> Schedule {
 }
 
 fn check(district: District, routes: [[(Int, Int)]]) -> Plan {
-  checked(district, timetable(district, schedule_of(routes)))
+  checked(district, runs_of(district, schedule_of(routes)))
 }
 
 test "runs follow each other, with time to load, drive and stop" {
@@ -36,7 +37,7 @@ test "a schedule that breaks a rule is refused" {
 
 test "a timetable that breaks a rule is refused" {
   district = three_towers(0, 0, 0)
-  runs = timetable(district, schedule_of([[(0, 500)], [(1, 400)]]))
+  runs = runs_of(district, schedule_of([[(0, 500)], [(1, 400)]]))
   expect checked(District { ..district, stock: 2499 }, runs) fails :out_of_stock
   expect checked(district, [
     runs[0],

@@ -8,7 +8,7 @@ import ./sheet { Mistake, Name, Row }
 pub type Site = depot | tower(Int)
 
 // The depot is place 0, and tower n is place n + 1. A drive is none if no road leads there.
-pub type Roads { minutes: List<List<Int?>> }
+pub type Roads { minutes: List<List<Size?>> }
 
 pub const depot_name = "depot"
 
@@ -26,7 +26,16 @@ fn Site.place(self) -> Int {
 // Every road can be driven both ways, so there's a drive between any two sites that are connected.
 pub fn Roads.is_connected(self, tower: Int) -> Bool { @minutes[0][tower + 1] is not none }
 
+// Whether there's a drive between these sites, and it takes this long.
+pub spec fn Roads.takes(self, from: Site, to: Site, minutes: Int) -> Bool {
+  row = @minutes.get(if from is :tower(tower) { tower + 1 } else { 0 }) else return false
+  cell = row.get(if to is :tower(tower) { tower + 1 } else { 0 }) else return false
+  cell is some(found) and found == minutes
+}
+
 pub fn Roads.drive(self, from: Site, to: Site) -> Int {
+  claim @takes(from, to, result)
+
   @minutes[from.place()][to.place()] else panic("runs only visit towers that are connected")
 }
 
@@ -95,7 +104,7 @@ pub fn read(text: Str, tower_names: [Text]) -> Roads {
   minutes = List.filled_by(site_count, from => {
     // allow(slow-guard): it checks a list of one start.
     paths = network.shortest_paths([from], costs)
-    List.filled_by(site_count, to => paths.cost(to))
+    List.filled_by(site_count, to => paths.cost(to).map(cost => Size(cost)))
   })
 
   Roads { minutes }
