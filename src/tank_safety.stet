@@ -1,52 +1,141 @@
-// Proves that the projection is safe whenever in each day the grid fails. This model of a real tank
-// shares no arithmetic with the projection.
-import ./tank { Tank, liter }
+// Proves that a plan is safe whenever in each day the grid fails, and however many stops a tower
+// has that day. This model of a real tank shares no arithmetic with the projection.
+import ./plan { Plan }
+import ./tank { Tank, liter, plan_days }
+import ./timetable { Run, Visit, liters_at }
 
-// `early` is how much of each day's burn comes before that day's delivery.
-spec fn is_timing(tank: Tank, delivered: [Int], early: [Int]) -> Bool {
-  early.size == delivered.size
-    and (every burned in early { 0 <= burned <= tank.daily_burn })
-    and (every liters in delivered { liters >= 0 })
+// One stop's delivery. `burned` is the part of the day's burn that comes between the stop before,
+// or else the start of the day, and this one.
+pub spec data Pour { burned: Int, liters: Int }
+
+spec fn burned_in(pours: [Pour]) -> Int { pours.sum(pour => pour.burned) }
+spec fn liters_in(pours: [Pour]) -> Int { pours.sum(pour => pour.liters) }
+
+// The rest of the day's burn comes after the last of them.
+spec fn fits_in_day(tank: Tank, pours: [Pour]) -> Bool {
+  burned_in(pours) <= tank.daily_burn
+    and every pour in pours { pour.burned >= 0 and pour.liters >= 0 }
 }
 
 spec fn after_burning(level: Int, burned: Int) -> Int {
   if burned > level { 0 } else { level - burned }
 }
 
-// What the tank really holds at the start of a day.
-spec fn real_morning(tank: Tank, delivered: [Int], early: [Int], day: Int) -> Int {
-  if day <= 0 or day > delivered.size or day > early.size { return tank.opening }
-  on_arrival = after_burning(real_morning(tank, delivered, early, day - 1), early[day - 1])
-  after_burning(on_arrival + delivered[day - 1] * liter, tank.daily_burn - early[day - 1])
+spec fn after_pours(morning: Int, pours: [Pour]) -> Int {
+  last = pours.last() else return morning
+  after_burning(after_pours(morning, pours[..pours.size - 1]), last.burned) + last.liters * liter
 }
 
-proof fn projection_covers_real_level(tank: Tank, delivered: [Int], early: [Int], day: Int) {
-  require is_timing(tank, delivered, early), 0 <= day <= delivered.size
-  claim 0 <= tank.mornings(delivered)[day].least <= real_morning(tank, delivered, early, day)
-  claim real_morning(tank, delivered, early, day) <= tank.mornings(delivered)[day].most
+// What the tank holds if the rest of the day's burn comes straight after these pours.
+spec fn after_outage(tank: Tank, morning: Int, pours: [Pour]) -> Int {
+  after_burning(after_pours(morning, pours), tank.daily_burn - burned_in(pours))
+}
+
+// What the tank really holds at the start of a day, given each day's pours.
+spec fn real_morning(tank: Tank, days: [[Pour]], day: Int) -> Int {
+  if day <= 0 or day > days.size { return tank.opening }
+  after_outage(tank, real_morning(tank, days, day - 1), days[day - 1])
+}
+
+// The liters at each of the day's stops at this tower, in order.
+spec fn planned_liters(runs: [Run], tower: Int, day: Int) -> [Int] {
+  last = runs.last() else return []
+  earlier = planned_liters(runs[..runs.size - 1], tower, day)
+  if last.day == day { earlier + liters_of(last.visits, tower) } else { earlier }
+}
+
+spec fn liters_of(visits: [Visit], tower: Int) -> [Int] {
+  visits.filter(visit => visit.stop.tower == tower).map(visit => visit.stop.liters)
+}
+
+// Whether `days` is one of the ways that the plan can turn out at this tower.
+spec fn is_outcome(plan: Plan, tower: Int, days: [[Pour]]) -> Bool {
+  0 <= tower < plan.district.towers.size and days.size == plan_days and every day, pours in days {
+    pours.map(pour => pour.liters) == planned_liters(plan.runs, tower, day)
+      and fits_in_day(plan.district.towers[tower].tank, pours)
+  }
+}
+
+// No stop of a plan spills.
+pub proof fn never_spills(plan: Plan, tower: Int, days: [[Pour]], day: Int, stops: Int) {
+  require is_outcome(plan, tower, days), 0 <= day < plan_days, 0 <= stops <= days[day].size
+
+  spec tank = plan.district.towers[tower].tank
+  claim tank.holds(plan.deliveries(tower))
+    and after_pours(real_morning(tank, days, day), days[day][..stops]) <= tank.capacity * liter
+
+  outcome_adds_up(plan, tower, days)
+  projection_covers_real_level(tank, plan.deliveries(tower), days, day)
+  pours_are_bounded(real_morning(tank, days, day), days[day][..stops])
+  prove liters_in(days[day][..stops]) <= liters_in(days[day])
+  prove burned_in(days[day][..stops]) >= 0
+  prove tank.holds(plan.deliveries(tower))
+  prove liters_in(days[day]) <= tank.room(tank.mornings(plan.deliveries(tower))[day])
+}
+
+// On a day that isn't called at risk, the tank stays above its reserve, whatever `pours` it has had
+// so far that day.
+pub proof fn stays_above_reserve(plan: Plan, tower: Int, days: [[Pour]], day: Int, pours: [Pour]) {
+  require is_outcome(plan, tower, days), 0 <= day <= plan_days
+
+  spec tank = plan.district.towers[tower].tank
+
+  require fits_in_day(tank, pours)
+
+  claim if not tank.is_at_risk(tank.mornings(plan.deliveries(tower))[day]) {
+    after_outage(tank, real_morning(tank, days, day), pours) > tank.reserve * liter
+  }
+
+  outcome_adds_up(plan, tower, days)
+  projection_covers_real_level(tank, plan.deliveries(tower), days, day)
+  pours_are_bounded(real_morning(tank, days, day), pours)
+}
+
+spec fn adds_up(tank: Tank, delivered: [Int], days: [[Pour]]) -> Bool {
+  days.size == delivered.size and every day, pours in days {
+    liters_in(pours) == delivered[day] and fits_in_day(tank, pours)
+  }
+}
+
+proof fn outcome_adds_up(plan: Plan, tower: Int, days: [[Pour]]) {
+  require is_outcome(plan, tower, days)
+  claim adds_up(plan.district.towers[tower].tank, plan.deliveries(tower), days)
+
+  prove every day in 0..plan_days { liters_in(days[day]) == plan.deliveries(tower)[day] } by {
+    stops_add_up(plan.runs, tower, day)
+    prove liters_in(days[day]) == days[day].map(pour => pour.liters).sum()
+  }
+}
+
+proof fn stops_add_up(runs: [Run], tower: Int, day: Int) {
+  claim planned_liters(runs, tower, day).sum()
+    == runs.sum(run => if run.day == day { liters_at(run.visits, tower) } else { 0 })
+
+  if runs.last() is some(last) {
+    stops_add_up(runs[..runs.size - 1], tower, day)
+    visits_add_up(last.visits, tower)
+  }
+}
+
+proof fn visits_add_up(visits: [Visit], tower: Int) {
+  claim liters_of(visits, tower).sum() == liters_at(visits, tower)
+}
+
+proof fn pours_are_bounded(morning: Int, pours: [Pour]) {
+  require morning >= 0, every pour in pours { pour.burned >= 0 and pour.liters >= 0 }
+  claim after_pours(morning, pours) >= max(morning + liters_in(pours) * liter - burned_in(pours), 0)
+  claim after_pours(morning, pours) <= max(morning - burned_in(pours), 0) + liters_in(pours) * liter
+
+  if pours.size > 0 { pours_are_bounded(morning, pours[..pours.size - 1]) }
+}
+
+proof fn projection_covers_real_level(tank: Tank, delivered: [Int], days: [[Pour]], day: Int) {
+  require adds_up(tank, delivered, days), 0 <= day <= delivered.size
+  claim 0 <= tank.mornings(delivered)[day].least <= real_morning(tank, days, day)
+  claim real_morning(tank, days, day) <= tank.mornings(delivered)[day].most
 
   if day > 0 {
-    projection_covers_real_level(tank, delivered, early, day - 1)
+    projection_covers_real_level(tank, delivered, days, day - 1)
+    pours_are_bounded(real_morning(tank, days, day - 1), days[day - 1])
   }
-}
-
-// Deliveries that `holds` accepts never spill.
-pub proof fn never_spills(tank: Tank, delivered: [Int], early: [Int], day: Int) {
-  require is_timing(tank, delivered, early), 0 <= day < delivered.size
-  claim if tank.holds(delivered) {
-    after_burning(real_morning(tank, delivered, early, day), early[day]) + delivered[day] * liter
-      <= tank.capacity * liter
-  }
-
-  projection_covers_real_level(tank, delivered, early, day)
-}
-
-// On a day that isn't called at risk, the tank stays above its reserve, even with no delivery.
-pub proof fn stays_above_reserve(tank: Tank, delivered: [Int], early: [Int], day: Int) {
-  require is_timing(tank, delivered, early), 0 <= day <= delivered.size
-  claim if not tank.is_at_risk(tank.mornings(delivered)[day]) {
-    after_burning(real_morning(tank, delivered, early, day), tank.daily_burn) > tank.reserve * liter
-  }
-
-  projection_covers_real_level(tank, delivered, early, day)
 }

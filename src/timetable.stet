@@ -40,7 +40,7 @@ pub fn Run.delivered(self) -> Int { @visits.sum(visit => visit.stop.liters) }
 pub fn deliveries_by(runs: [Run], tower: Int) -> List<Int> {
   claim result.size == plan_days
   claim every day, liters in result {
-    liters == runs.sum(run => if run.day == day { run.liters_for(tower) } else { 0 })
+    liters == runs.sum(run => if run.day == day { liters_at(run.visits, tower) } else { 0 })
   }
 
   List.filled_by(plan_days, day => {
@@ -48,7 +48,13 @@ pub fn deliveries_by(runs: [Run], tower: Int) -> List<Int> {
   })
 }
 
+pub spec fn liters_at(visits: [Visit], tower: Int) -> Int {
+  visits.sum(visit => if visit.stop.tower == tower { visit.stop.liters } else { 0 })
+}
+
 fn Run.liters_for(self, tower: Int) -> Int {
+  claim result == liters_at(@visits, tower)
+
   @visits.sum(visit => if visit.stop.tower == tower { visit.stop.liters } else { 0 })
 }
 
