@@ -90,6 +90,9 @@ fn report_error(exit_code: u8, message: Str) -> u8 {
 }
 
 fn main() -> u8 {
+  // The report is given the plan's whole list of risks.
+  claim before report.text(shown, listed, _) { listed == risk.all(shown) }
+
   options = cli.read<Options>("diesel-runs") catch e { return cli.report(e) }
   start = options.start else today()
   district = read_district(options, start) catch e {

@@ -28,6 +28,8 @@ fn low_days_of(plan: Plan, tower: Int) -> List<Int> {
     result.has(day) == fuel.is_at_risk(fuel.mornings(plan.deliveries(tower))[day])
   }
 
+  claim every day in result { 0 <= day < watched_days }
+
   tank = plan.district.towers[tower].tank
   days_where(tank.mornings(plan.deliveries(tower)), morning => tank.is_at_risk(morning))
 }
@@ -40,6 +42,10 @@ fn describe(plan: Plan, tower: Int, low_days: [Int]) -> Risk {
   Risk { tower, low_days, dry_days, causes: causes(plan, tower, low_days) }
 }
 
+pub spec fn is_listed(risks: [Risk], tower: Int, day: Int) -> Bool {
+  any risk in risks { risk.tower == tower and risk.low_days.has(day) }
+}
+
 // The towers that most others depend on come first, and then the most urgent.
 pub fn all(plan: Plan) -> List<Risk> {
   claim every tower in 0..plan.district.towers.size {
@@ -48,9 +54,36 @@ pub fn all(plan: Plan) -> List<Risk> {
     }
   }
 
+  // Only a tower that's at risk is listed, and only once.
+  claim every risk in result {
+    0 <= risk.tower < plan.district.towers.size
+      and risk.low_days == low_days_of(plan, risk.tower)
+      and not risk.low_days.is_empty()
+  }
+
+  claim every tower in 0..plan.district.towers.size {
+    result.count(risk => risk.tower == tower) <= 1
+  }
+
+  // A day is listed exactly when the projection puts it at risk.
+  claim every tower, site in plan.district.towers {
+    every day in 0..watched_days {
+      is_listed(result, tower, day)
+        == site.tank.is_at_risk(site.tank.mornings(plan.deliveries(tower))[day])
+    }
+  }
+
   towers = plan.district.towers
   var risks = List<Risk>()
   for tower in 0..towers.size {
+    invariant every risk in risks {
+      0 <= risk.tower < tower
+        and risk.low_days == low_days_of(plan, risk.tower)
+        and not risk.low_days.is_empty()
+    }
+
+    invariant every earlier in 0..towers.size { risks.count(risk => risk.tower == earlier) <= 1 }
+
     low_days = low_days_of(plan, tower)
     if not low_days.is_empty() { risks.push(describe(plan, tower, low_days)) }
   }

@@ -1,6 +1,7 @@
 // Proves that a plan is safe whenever in each day the grid fails, and however many stops a tower
 // has that day. This model of a real tank shares no arithmetic with the projection.
 import ./plan { Plan }
+import ./risk { is_listed }
 import ./tank { Tank, liter, plan_days }
 import ./timetable { Run, Visit, liters_at }
 
@@ -73,8 +74,8 @@ pub proof fn never_spills(plan: Plan, tower: Int, days: [[Pour]], day: Int, stop
   prove liters_in(days[day]) <= tank.room(tank.mornings(plan.deliveries(tower))[day])
 }
 
-// On a day that isn't called at risk, the tank stays above its reserve, whatever `pours` it has had
-// so far that day.
+// On a day that isn't in the list of risks, the tank stays above its reserve, whatever `pours` it
+// has had so far that day.
 pub proof fn stays_above_reserve(plan: Plan, tower: Int, days: [[Pour]], day: Int, pours: [Pour]) {
   require is_outcome(plan, tower, days), 0 <= day <= plan_days
 
@@ -82,13 +83,67 @@ pub proof fn stays_above_reserve(plan: Plan, tower: Int, days: [[Pour]], day: In
 
   require fits_in_day(tank, pours)
 
-  claim if not tank.is_at_risk(tank.mornings(plan.deliveries(tower))[day]) {
-    after_outage(tank, real_morning(tank, days, day), pours) > tank.reserve * liter
+  claim if risk.all(plan) returns risks and not is_listed(risks, tower, day) {
+    not tank.is_at_risk(tank.mornings(plan.deliveries(tower))[day])
+      and after_outage(tank, real_morning(tank, days, day), pours) > tank.reserve * liter
   }
 
   outcome_adds_up(plan, tower, days)
   projection_covers_real_level(tank, plan.deliveries(tower), days, day)
   pours_are_bounded(real_morning(tank, days, day), pours)
+}
+
+// The outcome in which the tanker always comes before the outage.
+spec fn tanker_first(plan: Plan, tower: Int) -> [[Pour]] {
+  range_list(0, plan_days).map(day => pours_at_once(planned_liters(plan.runs, tower, day)))
+}
+
+spec fn pours_at_once(amounts: [Int]) -> [Pour] {
+  amounts.map(liters => Pour { burned: 0, liters })
+}
+
+// There are no false alarms: on a day that's listed, some timing of the outages takes the tank to
+// its reserve. This also shows that every plan has an outcome, so the claims above aren't empty.
+pub proof fn listed_day_can_be_low(plan: Plan, tower: Int, day: Int) {
+  require 0 <= tower < plan.district.towers.size, 0 <= day <= plan_days
+
+  spec tank = plan.district.towers[tower].tank
+  spec days = tanker_first(plan, tower)
+  claim is_outcome(plan, tower, days)
+  claim if is_listed(risk.all(plan), tower, day) {
+    after_outage(tank, real_morning(tank, days, day), []) <= tank.reserve * liter
+  }
+
+  prove every each_day in 0..plan_days {
+    fits_in_day(tank, days[each_day]) and burned_in(days[each_day]) == 0
+  } by {
+    stops_are_positive(plan.runs, tower, each_day)
+  }
+
+  prove is_outcome(plan, tower, days)
+  outcome_adds_up(plan, tower, days)
+  least_is_reached(tank, plan.deliveries(tower), days, day)
+}
+
+proof fn stops_are_positive(runs: [Run], tower: Int, day: Int) {
+  require every run in runs {
+    every visit in run.visits { visit.stop.liters > 0 }
+  }
+
+  claim every liters in planned_liters(runs, tower, day) { liters > 0 }
+
+  if runs.size > 0 { stops_are_positive(runs[..runs.size - 1], tower, day) }
+}
+
+proof fn least_is_reached(tank: Tank, delivered: [Int], days: [[Pour]], day: Int) {
+  require adds_up(tank, delivered, days), 0 <= day <= delivered.size
+  require every pours in days { burned_in(pours) == 0 }
+  claim real_morning(tank, days, day) == tank.mornings(delivered)[day].least
+
+  if day > 0 {
+    least_is_reached(tank, delivered, days, day - 1)
+    pours_are_bounded(real_morning(tank, days, day - 1), days[day - 1])
+  }
 }
 
 spec fn adds_up(tank: Tank, delivered: [Int], days: [[Pour]]) -> Bool {
