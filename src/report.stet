@@ -29,7 +29,7 @@ fn day_ranges(start: time.Date, days: [Int]) -> Text {
 pub fn clock(minute: Int) -> Text { "{(minute / 60).zero_pad(2)}:{(minute % 60).zero_pad(2)}" }
 
 fn purpose(stop: Stop) -> Text {
-  needed = stop.liters - stop.top_up
+  needed = stop.needed()
   if stop.top_up == 0 { return "needed" }
   if needed == 0 { return "top-up" }
   "{needed.with_commas()} needed + {stop.top_up.with_commas()} top-up"

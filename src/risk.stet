@@ -127,9 +127,7 @@ fn is_stock_gone_by(plan: Plan, tower: Int) -> Bool {
   for run in plan.runs {
     for visit in run.visits {
       stop = visit.stop
-      if towers[stop.tower].behind.size >= towers[tower].behind.size {
-        used += stop.liters - stop.top_up
-      }
+      if towers[stop.tower].behind.size >= towers[tower].behind.size { used += stop.needed() }
     }
   }
 

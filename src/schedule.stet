@@ -20,6 +20,26 @@ pub type Place =
   | new_stop(route: Int, position: Int)
   | new_route
 
+pub fn Stop.needed(self) -> Int { @liters - @top_up }
+
+pub spec data NeededStop { tower: Int, liters: Int }
+
+spec fn needed_stops(stops: [Stop]) -> [NeededStop] {
+  stops
+    .filter(stop => stop.liters != stop.top_up)
+    .map(stop => NeededStop { tower: stop.tower, liters: stop.liters - stop.top_up })
+}
+
+// Whether both have the same runs, with the same stops in the same order and the same liters, once
+// the top-ups are left out.
+pub spec fn Schedule.has_same_needs(self, other: Schedule) -> Bool {
+  @days.size == other.days.size and every day, routes in @days {
+    routes.size == other.days[day].size and every at, route in routes {
+      needed_stops(route.stops) == needed_stops(other.days[day][at].stops)
+    }
+  }
+}
+
 pub fn Route.liters(self) -> Int { @stops.sum(stop => stop.liters) }
 
 pub fn Route.visits(self, tower: Int) -> Bool { @stops.any(stop => stop.tower == tower) }
@@ -100,6 +120,7 @@ pub fn Schedule.slots(self, district: District, day: Int, tower: Int) -> List<Sl
 // The slot has to come from the schedule as it is now.
 pub fn Schedule.deliver(edit self, slot: Slot, stop: Stop) {
   require 0 < stop.liters <= slot.spare
+  claim if stop.top_up == stop.liters and slot.place is not :new_route { @has_same_needs(old self) }
 
   edit routes = @days[slot.day]
   match slot.place {

@@ -6,6 +6,8 @@ import ./tank { liter, plan_days }
 
 // Filling a tank that's on the run costs no time, so that comes before any detour.
 pub fn top_up(edit schedule: Schedule, district: District) {
+  claim schedule.has_same_needs(old schedule)
+
   towers = List.filled_by(district.towers.size, tower => tower).sorted_by(tower => {
     (-district.towers[tower].behind.size, days_to_spare(schedule, district, tower))
   })
@@ -22,12 +24,16 @@ fn days_to_spare(schedule: Schedule, district: District, tower: Int) -> F64 {
 }
 
 fn spare_fuel(schedule: Schedule, district: District, tower: Int, day: Int, spare: Int) -> Stop {
+  claim result.top_up == result.liters
+
   room = district.towers[tower].tank.extra_room(schedule.deliveries(tower), day)
   liters = schedule.in_stock(district, min(room, spare))
   Stop { tower, liters, top_up: liters }
 }
 
 fn fill_planned_stops(edit schedule: Schedule, district: District, tower: Int) {
+  claim schedule.has_same_needs(old schedule)
+
   for day in 0..plan_days {
     for slot in schedule.slots(district, day, tower) {
       if slot.place is not :existing_stop(_, _) { continue }
@@ -40,6 +46,8 @@ fn fill_planned_stops(edit schedule: Schedule, district: District, tower: Int) {
 // Uses the last run that passes nearby, when the tank has the most room. A stop isn't worth its
 // time for less than a quarter of the tank, or if the tanker will be back anyway.
 fn add_nearby_stop(edit schedule: Schedule, district: District, tower: Int) {
+  claim schedule.has_same_needs(old schedule)
+
   delivered = schedule.deliveries(tower)
   most_minutes = district.tanker.nearby_minutes + district.tanker.stop_minutes
   for day in reverse 0..plan_days {
