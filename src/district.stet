@@ -21,6 +21,15 @@ pub data Tanker {
 
 // `stock` is the depot's fuel for the whole plan, or none if there's as much as is wanted.
 pub data District { towers: List<Tower>, roads: Roads, tanker: Tanker, stock: Liters? }
+  // A relay outranks every tower behind it.
+  where every relay in towers {
+    every tower in relay.behind {
+      0 <= tower < towers.size and towers[tower].behind.size < relay.behind.size
+    }
+  }
+
+// A higher rank is protected first.
+pub fn District.rank(self, tower: Int) -> Int { @towers[tower].behind.size }
 
 pub fn Tanker.daylight_minutes(self) -> Int { @last_minute - @first_minute }
 

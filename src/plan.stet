@@ -1,6 +1,7 @@
 // The finished plan, with its times and loads. The planner only proposes a schedule, and nothing is
 // printed unless it passes the checks here.
 import ./district { District }
+import ./priority { passed_over }
 import ./schedule { Schedule }
 import ./tank { plan_days }
 import ./timetable { Run, deliveries_by, runs_of }
@@ -33,8 +34,16 @@ pub type Plan { pub readonly district: District, pub readonly runs: List<Run> }
     @runs[at - 1].day < @runs[at].day
       or (@runs[at - 1].day == @runs[at].day and @runs[at - 1].ends <= @runs[at].starts)
   }
+  // No tower at risk is passed over for a lower rank or a top-up.
+  claim every tower in 0..@district.towers.size { passed_over(@district, @runs, tower).is_empty() }
 
-pub type BrokenRule = unbalanced_load | out_of_stock | overfilled | after_dark | overlapping_runs
+pub type BrokenRule =
+  | unbalanced_load
+  | out_of_stock
+  | overfilled
+  | after_dark
+  | overlapping_runs
+  | passed_over
 
 // The liters that this tower gets on each day.
 pub fn Plan.deliveries(self, tower: Int) -> List<Int> { deliveries_by(@runs, tower) }
@@ -71,6 +80,10 @@ fn checked(district: District, take runs: List<Run>) -> Plan {
 
   for index, tower in district.towers {
     if not tower.tank.holds(deliveries_by(runs, index)) { fail BrokenRule.overfilled }
+  }
+
+  for tower in 0..district.towers.size {
+    if not passed_over(district, runs, tower).is_empty() { fail BrokenRule.passed_over }
   }
 
   Plan { district, runs }

@@ -15,7 +15,7 @@ fn check(district: District, routes: [[(Int, Int)]]) -> Plan {
 }
 
 test "runs follow each other, with time to load, drive and stop" {
-  plan = Plan(three_towers(0, 0, 0), schedule_of([[(0, 500), (2, 700)], [(1, 100)]]))
+  plan = Plan(three_towers(600, 800, 400), schedule_of([[(0, 500), (2, 700)], [(1, 100)]]))
   expect plan.runs.map(run => (run.day, run.starts, run.ends)) == [(3, 420, 650), (3, 650, 840)]
   expect plan.runs[0].visits.map(visit => visit.arrives) == [510, 550]
   expect plan.runs.map(run => (run.loaded, run.returned)) == [(2000, 800), (2000, 1900)]
@@ -43,4 +43,8 @@ test "a timetable that breaks a rule is refused" {
     runs[0],
     Run { ..runs[1], starts: runs[0].ends - 1 },
   ]) fails :overlapping_runs
+}
+
+test "a plan that leaves a tower at risk, when it could be served, is refused" {
+  expect check(three_towers(600, 800, 400), [[(0, 500), (2, 700)]]) fails :passed_over
 }

@@ -1,5 +1,6 @@
 // Puts the planner's stages together.
 import ./district { District }
+import ./give_way { first_passed_over, give_way }
 import ./plan { Plan }
 import ./rescue { rescue_first }
 import ./schedule { Schedule }
@@ -80,8 +81,16 @@ pub fn plan_runs(district: District) -> Plan {
 
   // Whatever the last shortening saves is offered to the towers in need before any top-up.
   shorten(edit schedule, district)
-  for rank in all_ranks { urgent.protect(edit schedule, district, rank) }
-  rescue_first(edit schedule, district)
+
+  // This ends, because each time around a tower gains fuel, and only a lower rank or a later day of
+  // its own loses any.
+  loop {
+    for rank in all_ranks { urgent.protect(edit schedule, district, rank) }
+    rescue_first(edit schedule, district)
+    need = first_passed_over(schedule, district) else break
+    give_way(edit schedule, district, need)
+  }
+
   top_up(edit schedule, district)
   Plan(district, schedule)
 }

@@ -2,7 +2,7 @@ import random
 import ./district { Tanker }
 import ./risk
 import ./roads { Site }
-import ./samples { district_of, random_district, tower_row }
+import ./samples { crowded_district, district_of, random_district, tower_row, with_tanker }
 import ./tank { Tank, liter }
 
 // The liters that each tower gets, apart from top-ups.
@@ -47,8 +47,15 @@ fn low_days(plan: Plan, tower: Int) -> List<Int> {
   risk.all(plan).first_where(found => found.tower == tower)?.low_days else []
 }
 
-test "a driver who follows the plan has the time and the fuel for it" (seed: u64) {
-  district = random_district(seed)
+fn any_district(seed: u64, is_crowded: Bool) -> District {
+  if is_crowded { crowded_district(seed) } else { random_district(seed) }
+}
+
+test "a driver who follows the plan has the time and the fuel for it" (
+  seed: u64,
+  is_crowded: Bool,
+) {
+  district = any_district(seed, is_crowded)
   var depot = district.stock else 1_000_000_000, back_at = (0, 0)
   for run in plan_runs(district).runs {
     expect (run.day, run.starts) >= back_at and run.starts >= 7 * 60 and run.day < 14
@@ -69,8 +76,11 @@ test "a driver who follows the plan has the time and the fuel for it" (seed: u64
   }
 }
 
-test "whenever the grid fails, no tank spills, or is low on a day that isn't listed" (seed: u64) {
-  plan = plan_runs(random_district(seed))
+test "whenever the grid fails, no tank spills, or is low on a day that isn't listed" (
+  seed: u64,
+  is_crowded: Bool,
+) {
+  plan = plan_runs(any_district(seed, is_crowded))
   var rng = random.new(seed)
   for index, tower in plan.district.towers {
     listed = low_days(plan, index)
@@ -146,4 +156,27 @@ test "a relay does as well as it would if no lower tower needed anything" (seed:
 
     expect low_days(plan_runs(alone), index).size >= low_days(plan, index).size
   }
+}
+
+// These two broke the relay rule before the planner gave way.
+test "a relay's last day comes before the tower behind it" {
+  rows: List<Text> = [
+    "A,1000,100,410,,10,10,C\n",
+    "B,800,100,390,,2,10,C\n",
+    "C,1000,100,970,,9,10,D\n",
+    "D,500,100,460,,5,10,\n",
+  ]
+  district = district_of(rows, "depot,A,230\ndepot,B,70\nA,B,50\ndepot,C,200\nB,C,100\nA,D,20")
+  expect risk.all(plan_runs(with_tanker(district, 100))).map(found => found.tower) == [3]
+}
+
+test "a relay doesn't dip to its reserve while the tower behind it is served" {
+  rows: List<Text> = [
+    "A,1000,100,150,,1,10,B\n",
+    "B,800,100,60,,8,10,C\n",
+    "C,400,100,50,,9,10,D\n",
+    "D,400,100,60,,7,10,\n",
+  ]
+  district = district_of(rows, "depot,A,110\ndepot,B,220\nA,B,100\nB,C,10\nC,D,10")
+  expect low_days(plan_runs(with_tanker(district, 400)), 2) == [0, 1]
 }

@@ -1,9 +1,11 @@
 // Small districts for the tests of several modules.
 import random
 import time
-import ./district { District, Tanker }
+import ./district { District, Tanker, TankerLiters }
 import ./roads
+import ./schedule { Route, Schedule, Stop }
 import ./towers
+import ./urgent
 
 // It holds 2,000 liters, and works from 07:00 to 18:00.
 pub const tanker = Tanker {
@@ -66,4 +68,50 @@ pub fn random_district(seed: u64) -> District {
     tanker: Tanker { ..tanker, capacity: 100 + rng.below(3000) },
     stock: if rng.below(2) == 0 { none } else { rng.below(600 * count) },
   }
+}
+
+// Long drives and a small tanker, so that the towers compete for time and for room on board.
+pub fn crowded_district(seed: u64) -> District {
+  var rng = random.new(seed), tower_rows = List<Text>(), road_rows = ""
+  count = 2 + rng.below(5)
+  for tower in 0..count {
+    capacity = 200 + rng.below(900)
+    var relays_for = ""
+    for later in tower + 1..count {
+      if rng.below(count) < 2 { relays_for += "T{later};" }
+    }
+
+    levels = "{capacity},100,{rng.below(capacity + 1)},"
+    tower_rows.push("T{tower},{levels},{1 + rng.below(12)},10,{relays_for}\n")
+    if tower == 0 or rng.below(2) == 0 { road_rows += "depot,T{tower},{30 + 10 * rng.below(25)}\n" }
+    if tower > 0 {
+      other = rng.below(tower)
+      road_rows += "T{tower},T{other},{10 * rng.below(10)}\nT{other},T{tower},{10 * rng.below(10)}\n"
+    }
+  }
+
+  District {
+    ..with_tanker(district_of(tower_rows, road_rows), 100 + 100 * rng.below(15)),
+    stock: if rng.below(2) == 0 { none } else { rng.below(1000 * count) },
+  }
+}
+
+pub fn with_tanker(district: District, liters: TankerLiters) -> District {
+  District { ..district, tanker: Tanker { ..district.tanker, capacity: liters } }
+}
+
+// Each run is a day and its stops.
+pub fn schedule_with(runs: [(Int, List<Stop>)]) -> Schedule {
+  var schedule = Schedule()
+  for (day, stops) in runs { schedule.days[day].push(Route { stops }) }
+  schedule
+}
+
+pub fn stop(tower: Int, liters: Int) -> Stop { Stop { tower, liters } }
+
+// What a planner that got the ranks backward would propose.
+pub fn relays_last(district: District) -> Schedule {
+  var schedule = Schedule()
+  for tower in reverse 0..district.towers.size { urgent.protect(edit schedule, district, [tower]) }
+  schedule
 }

@@ -139,3 +139,19 @@ pub fn Schedule.cancel(edit self, day: Int, tower: Int) {
   for edit route in @days[day] { route.stops.retain(stop => stop.tower != tower) }
   @days[day].retain(route => not route.stops.is_empty())
 }
+
+// Takes these liters off the tower's stops on this day, and cancels any that are left with none.
+pub fn Schedule.take_back(edit self, day: Int, tower: Int, liters: Int) {
+  var left = liters
+  for edit route in @days[day] {
+    for edit stop in route.stops {
+      taken = if stop.tower == tower { min(left, stop.liters) } else { 0 }
+      stop.liters -= taken
+      left -= taken
+    }
+
+    route.stops.retain(stop => stop.liters > 0)
+  }
+
+  @days[day].retain(route => not route.stops.is_empty())
+}

@@ -63,7 +63,7 @@ fn enlarge(edit schedule: Schedule, district: District, day: Int, extra: Stop) {
 }
 
 // Delivers as much of `wanted` as this day has time for, in as few stops as it can.
-fn squeeze_in(edit schedule: Schedule, district: District, day: Int, wanted: Stop) {
+pub fn squeeze_in(edit schedule: Schedule, district: District, day: Int, wanted: Stop) {
   var left = wanted.liters
   while left > 0 {
     slots = schedule.slots(district, day, wanted.tower)

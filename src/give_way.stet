@@ -1,0 +1,60 @@
+// Mends a schedule in which a tower at risk was passed over. That can happen when runs are moved
+// after the lower ranks have been given their places.
+import ./district { District }
+import ./priority { Need, passed_over }
+import ./schedule { Schedule, Stop }
+import ./tank { plan_days }
+import ./timetable { runs_of }
+import ./urgent
+
+// The highest rank comes first, and within it the earliest risk. A stop goes as late as it can.
+pub fn first_passed_over(schedule: Schedule, district: District) -> Need? {
+  runs = runs_of(district, schedule)
+  var needs = List<Need>()
+  for tower in 0..district.towers.size { needs.append(passed_over(district, runs, tower)) }
+  needs.min_by(need => (-district.rank(need.tower), need.due, -need.day))
+}
+
+// Brings the tower more on the need's day. Only lower ranks, and its own later days, get less.
+pub fn give_way(edit schedule: Schedule, district: District, need: Need) {
+  lower = lower_stops(schedule, district, need.tower)
+  for (day, tower) in lower.filter(((day, _)) => day == need.day) {
+    if schedule.slots(district, day, need.tower).sum(slot => slot.spare) >= need.liters { break }
+    schedule.cancel(day, tower)
+  }
+
+  for (day, tower) in lower {
+    if schedule.in_stock(district, need.liters) == need.liters { break }
+    schedule.cancel(day, tower)
+  }
+
+  before = schedule.deliveries(need.tower)[need.day]
+  stop = Stop { tower: need.tower, liters: schedule.in_stock(district, need.liters) }
+  urgent.squeeze_in(edit schedule, district, need.day, stop)
+  if schedule.deliveries(need.tower)[need.day] == before {
+    panic("a tower that was passed over has a slot once the lower ranks give way")
+  }
+
+  trim_to_fit(edit schedule, district, need.tower)
+}
+
+// The day and the tower of each stop of a lower rank, with the lowest and the latest first.
+fn lower_stops(schedule: Schedule, district: District, tower: Int) -> List<(Int, Int)> {
+  var found = List<(Int, Int)>()
+  for day, routes in schedule.days {
+    for stop in routes.flat_map(route => route.stops) {
+      if district.rank(stop.tower) < district.rank(tower) { found.push((day, stop.tower)) }
+    }
+  }
+
+  found.sorted_by(((day, lower)) => (district.rank(lower), -day))
+}
+
+fn trim_to_fit(edit schedule: Schedule, district: District, tower: Int) {
+  tank = district.towers[tower].tank
+  for day in 0..plan_days {
+    delivered = schedule.deliveries(tower)
+    excess = delivered[day] - tank.room(tank.mornings(delivered)[day])
+    if excess > 0 { schedule.take_back(day, tower, excess) }
+  }
+}

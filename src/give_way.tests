@@ -1,0 +1,50 @@
+import ./plan { Plan }
+import ./samples { crowded_district, district_of, relays_last, schedule_with, stop, tower_row }
+
+fn after_one_step(district: District, runs: [(Int, List<Stop>)]) -> Schedule {
+  var schedule = schedule_with(runs)
+  need = first_passed_over(schedule, district) else panic("the test passes a tower over")
+  give_way(edit schedule, district, need)
+  schedule
+}
+
+// A relays for B, which relays for C. A is at risk from day 1, and the others are safe.
+fn chain(roads: Str) -> District {
+  district_of([tower_row("A", 160, "B"), tower_row("B", 900, "C"), tower_row("C", 900)], roads)
+}
+
+test "the lowest rank gives up its time first, and no more is taken than it has to be" {
+  district = chain("depot,A,100\ndepot,B,100\ndepot,C,100")
+  expect after_one_step(district, [(0, [stop(2, 10)]), (0, [stop(1, 10)])])
+    == schedule_with([(0, [stop(1, 10), stop(0, 41)])])
+}
+
+test "fuel is taken from the lowest rank's latest stop" {
+  district = District { ..chain("depot,A,10\ndepot,B,10\ndepot,C,10"), stock: 150 }
+  expect after_one_step(district, [(1, [stop(2, 50)]), (2, [stop(2, 50)]), (3, [stop(1, 50)])])
+    == schedule_with([(0, [stop(0, 41)]), (1, [stop(2, 50)]), (3, [stop(1, 50)])])
+}
+
+test "a later delivery is cut, so that the tank isn't overfilled" {
+  expect after_one_step(chain("depot,A,10"), [(1, [stop(0, 880)]), (1, [stop(0, 10)])])
+    == schedule_with([(0, [stop(0, 41)]), (1, [stop(0, 839)]), (1, [stop(0, 10)])])
+}
+
+test "a schedule that puts relays last is mended, at no cost to an equal or higher rank" (
+  seed: u64,
+) {
+  district = crowded_district(seed)
+  var schedule = relays_last(district)
+  while first_passed_over(schedule, district) is some(need) {
+    before = schedule
+    give_way(edit schedule, district, need)
+    (had, has) = (before.deliveries(need.tower), schedule.deliveries(need.tower))
+    expect has[..need.day] == had[..need.day] and has[need.day] > had[need.day]
+    for tower in 0..district.towers.size {
+      if tower == need.tower or district.rank(tower) < district.rank(need.tower) { continue }
+      expect schedule.deliveries(tower) == before.deliveries(tower)
+    }
+  }
+
+  _ = Plan(district, schedule)  // This panics if any rule is broken.
+}

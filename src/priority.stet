@@ -1,0 +1,112 @@
+// Finds the towers at risk that were passed over for a lower rank or a top-up. It judges the
+// planner's search for slots, so it doesn't use that.
+import ./district { District }
+import ./roads { Site }
+import ./schedule { Stop }
+import ./tank { Tank, liter, plan_days }
+import ./timetable { Run }
+
+// The tower is at risk on `due`, and has room for these liters on `day`, which is earlier.
+pub data Need { tower: Int, day: Int, due: Int, liters: Int }
+
+// The needs that one more stop or run could meet, at least in part, if every top-up and every stop
+// at a tower of a lower rank were given up.
+pub fn passed_over(district: District, runs: [Run], tower: Int) -> List<Need> {
+  needed = needed_by(runs, tower)
+  var found = List<Need>()
+  for day in 0..plan_days {
+    need = need_on(district.towers[tower].tank, needed, tower, day) else continue
+    if has_time_for(district, runs, tower, day) and has_fuel_for(district, runs, tower) {
+      found.push(need)
+    }
+  }
+
+  found
+}
+
+// The liters that this tower gets on each day, apart from top-ups.
+fn needed_by(runs: [Run], tower: Int) -> List<Int> {
+  List.filled_by(plan_days, day => {
+    runs.sum(run => if run.day == day { needed_in(run, tower) } else { 0 })
+  })
+}
+
+fn needed_in(run: Run, tower: Int) -> Int {
+  run.visits.sum(visit => if visit.stop.tower == tower { visit.stop.needed() } else { 0 })
+}
+
+// Even a delivery on every day can't keep such a tank safe.
+pub fn is_small(tank: Tank) -> Bool {
+  (tank.capacity - tank.reserve) * liter <= 2 * tank.daily_burn
+}
+
+fn need_on(tank: Tank, needed: [Int], tower: Int, day: Int) -> Need? {
+  mornings = tank.mornings(needed)
+  due = day + 1 + try mornings[day + 1..].find_where(morning => tank.is_at_risk(morning))
+
+  // A delivery that comes too late can be cut to make room. In a small tank, that would only swap
+  // one bad day for another.
+  room = tank.extra_room(if is_small(tank) { needed } else { needed[..due] }, day)
+  lacking = tank.lacking(needed, day, due)
+  is_worth_a_stop = needed[day] > 0 or room >= lacking or 2 * room * liter >= tank.daily_burn
+  if room > 0 and is_worth_a_stop {
+    Need { tower, day, due, liters: min(room, lacking) }
+  } else {
+    none
+  }
+}
+
+// The liters of this stop that `tower` has no right to.
+fn kept_from(district: District, tower: Int, stop: Stop) -> Int {
+  if district.rank(stop.tower) < district.rank(tower) { 0 } else { stop.needed() }
+}
+
+fn has_fuel_for(district: District, runs: [Run], tower: Int) -> Bool {
+  stock = district.stock else return true
+  runs.sum(run => run.delivered()) < stock or runs.any(run => {
+    run.visits.any(visit => kept_from(district, tower, visit.stop) < visit.stop.liters)
+  })
+}
+
+// What's left of a run once it has given up all that `tower` has a right to.
+data Remainder { towers: List<Int>, liters: Int }
+
+fn remainder(district: District, run: Run, tower: Int) -> Remainder {
+  Remainder {
+    towers: run.visits
+      .filter(visit => kept_from(district, tower, visit.stop) > 0)
+      .map(visit => visit.stop.tower),
+    liters: run.visits.sum(visit => kept_from(district, tower, visit.stop)),
+  }
+}
+
+fn Remainder.legs(self) -> List<(Site, Site)> {
+  sites = [Site.depot] + @towers.map(tower => Site.tower(tower)) + [Site.depot]
+  List.filled_by(@towers.size + 1, leg => (sites[leg], sites[leg + 1]))
+}
+
+fn Remainder.minutes(self, district: District) -> Int {
+  driving = @legs().sum(((from, to)) => district.roads.drive(from, to))
+  district.tanker.load_minutes + driving + @towers.size * district.tanker.stop_minutes
+}
+
+fn Remainder.can_serve(self, district: District, tower: Int, free_minutes: Int) -> Bool {
+  if @liters >= district.tanker.capacity { return false }
+  @towers.has(tower) or @legs().any(((from, to)) => {
+    by_tower = district.roads.drive(from, :tower(tower)) + district.roads.drive(:tower(tower), to)
+    by_tower - district.roads.drive(from, to) + district.tanker.stop_minutes <= free_minutes
+  })
+}
+
+fn has_time_for(district: District, runs: [Run], tower: Int, day: Int) -> Bool {
+  round_trip = district.round_trip_minutes(tower) else return false
+  var left = List<Remainder>()
+  for run in runs {
+    if run.day != day { continue }
+    rest = remainder(district, run, tower)
+    if not rest.towers.is_empty() { left.push(rest) }
+  }
+
+  free_minutes = district.tanker.daylight_minutes() - left.sum(rest => rest.minutes(district))
+  round_trip <= free_minutes or left.any(rest => rest.can_serve(district, tower, free_minutes))
+}
