@@ -12,7 +12,9 @@ pub type Plan { pub readonly district: District, pub readonly runs: List<Run> }
     run.loaded == run.visits.sum(visit => visit.stop.liters) + run.returned
       and 0 <= run.returned
       and run.loaded <= @district.tanker.capacity
-      and every visit in run.visits { visit.stop.liters > 0 }
+      and every visit in run.visits {
+        visit.stop.liters > 0 and 0 <= visit.stop.top_up <= visit.stop.liters
+      }
   }
   // The depot only gives out what it has.
   claim if @district.stock is some(stock) {
@@ -65,6 +67,7 @@ fn checked(district: District, take runs: List<Run>) -> Plan {
       and 0 <= run.returned
       and run.loaded <= tanker.capacity
       and run.visits.all(visit => visit.stop.liters > 0)
+      and run.visits.all(visit => 0 <= visit.stop.top_up <= visit.stop.liters)
     if not is_balanced { fail BrokenRule.unbalanced_load }
 
     is_in_daylight = 0 <= run.day < plan_days

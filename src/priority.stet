@@ -1,6 +1,10 @@
 // Finds the towers at risk that were passed over for a lower rank or a top-up. It judges the
 // planner's search for slots, so it doesn't use that.
 import ./district { District }
+import ./priority_terms {
+  has_rival, is_all_rivals, is_plainly_reachable, is_short, least_on, most_on, needed_at,
+  needed_each_day, shares_load,
+}
 import ./roads { Site }
 import ./schedule { Stop }
 import ./tank { Tank, liter, plan_days }
@@ -12,6 +16,17 @@ pub data Need { tower: Int, day: Int, due: Int, liters: Int }
 // The needs that one more stop or run could meet, at least in part, if every top-up and every stop
 // at a tower of a lower rank were given up.
 pub fn passed_over(district: District, runs: [Run], tower: Int) -> List<Need> {
+  spec tank = district.towers[tower].tank
+  spec liters = needed_each_day(runs, tower)
+  claim every day in 0..plan_days {
+    if is_short(tank, liters, day, liters[day] > 0)
+        and is_plainly_reachable(district, runs, tower, day)
+        and has_rival(district, runs, tower)
+        and district.roads.is_connected(tower) {
+      not result.is_empty()
+    }
+  }
+
   needed = needed_by(runs, tower)
   var found = List<Need>()
   for day in 0..plan_days {
@@ -26,27 +41,44 @@ pub fn passed_over(district: District, runs: [Run], tower: Int) -> List<Need> {
 
 // The liters that this tower gets on each day, apart from top-ups.
 fn needed_by(runs: [Run], tower: Int) -> List<Int> {
+  claim result == needed_each_day(runs, tower)
+
   List.filled_by(plan_days, day => {
     runs.sum(run => if run.day == day { needed_in(run, tower) } else { 0 })
   })
 }
 
 fn needed_in(run: Run, tower: Int) -> Int {
+  claim result == needed_at(run.visits, tower)
+
   run.visits.sum(visit => if visit.stop.tower == tower { visit.stop.needed() } else { 0 })
 }
 
 // Even a delivery on every day can't keep such a tank safe.
-pub fn is_small(tank: Tank) -> Bool {
+fn is_small(tank: Tank) -> Bool {
   (tank.capacity - tank.reserve) * liter <= 2 * tank.daily_burn
 }
 
 fn need_on(tank: Tank, needed: [Int], tower: Int, day: Int) -> Need? {
+  claim if 0 <= day < needed.size and is_short(tank, needed, day, needed[day] > 0) {
+    result is not none
+  }
+
   mornings = tank.mornings(needed)
+  prove every at in 0..=needed.size {
+    mornings[at].least == least_on(tank, needed, at)
+      and mornings[at].most == most_on(tank, needed, at)
+  }
+
   due = day + 1 + try mornings[day + 1..].find_where(morning => tank.is_at_risk(morning))
 
   // A delivery that comes too late can be cut to make room. In a small tank, that would only swap
   // one bad day for another.
-  room = tank.extra_room(if is_small(tank) { needed } else { needed[..due] }, day)
+  var room = tank.room(mornings[day]) - needed[day]
+  for later in day + 1..if is_small(tank) { needed.size } else { due } {
+    if needed[later] > 0 { room = min(room, tank.room(mornings[later]) - needed[later]) }
+  }
+
   lacking = tank.lacking(needed, day, due)
   is_worth_a_stop = needed[day] > 0 or room >= lacking or 2 * room * liter >= tank.daily_burn
   if room > 0 and is_worth_a_stop {
@@ -62,6 +94,8 @@ fn kept_from(district: District, tower: Int, stop: Stop) -> Int {
 }
 
 fn has_fuel_for(district: District, runs: [Run], tower: Int) -> Bool {
+  claim if has_rival(district, runs, tower) { result }
+
   stock = district.stock else return true
   runs.sum(run => run.delivered()) < stock or runs.any(run => {
     run.visits.any(visit => kept_from(district, tower, visit.stop) < visit.stop.liters)
@@ -72,6 +106,11 @@ fn has_fuel_for(district: District, runs: [Run], tower: Int) -> Bool {
 data Remainder { towers: List<Int>, liters: Int }
 
 fn remainder(district: District, run: Run, tower: Int) -> Remainder {
+  claim if is_all_rivals(district, run, tower) { result.towers.is_empty() }
+  claim if shares_load(district, run, tower) {
+    result.towers.has(tower) and result.liters < district.tanker.capacity
+  }
+
   Remainder {
     towers: run.visits
       .filter(visit => kept_from(district, tower, visit.stop) > 0)
@@ -91,6 +130,8 @@ fn Remainder.minutes(self, district: District) -> Int {
 }
 
 fn Remainder.can_serve(self, district: District, tower: Int, free_minutes: Int) -> Bool {
+  claim if @towers.has(tower) and @liters < district.tanker.capacity { result }
+
   if @liters >= district.tanker.capacity { return false }
   @towers.has(tower) or @legs().any(((from, to)) => {
     by_tower = district.roads.drive(from, :tower(tower)) + district.roads.drive(:tower(tower), to)
@@ -99,9 +140,25 @@ fn Remainder.can_serve(self, district: District, tower: Int, free_minutes: Int) 
 }
 
 fn has_time_for(district: District, runs: [Run], tower: Int, day: Int) -> Bool {
+  claim if district.roads.is_connected(tower) and is_plainly_reachable(district, runs, tower, day) {
+    result
+  }
+
   round_trip = district.round_trip_minutes(tower) else return false
   var left = List<Remainder>()
-  for run in runs {
+  for at, run in runs {
+    invariant if every done in runs[..at] {
+      if done.day == day { is_all_rivals(district, done, tower) }
+    } {
+      left.is_empty()
+    }
+
+    invariant if any done in runs[..at] { done.day == day and shares_load(district, done, tower) } {
+      any rest in left {
+        rest.towers.has(tower) and rest.liters < district.tanker.capacity
+      }
+    }
+
     if run.day != day { continue }
     rest = remainder(district, run, tower)
     if not rest.towers.is_empty() { left.push(rest) }
