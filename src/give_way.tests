@@ -13,6 +13,11 @@ fn chain(roads: Str) -> District {
   district_of([tower_row("A", 160, "B"), tower_row("B", 900, "C"), tower_row("C", 900)], roads)
 }
 
+test "a relay's need is met first, even if the tower behind it is at risk sooner" {
+  district = district_of([tower_row("A", 160), tower_row("B", 400, "A")], "depot,A,60\nA,B,10")
+  expect first_passed_over(Schedule(), district) == Need { tower: 1, day: 4, due: 5, liters: 1 }
+}
+
 test "the lowest rank gives up its time first, and no more is taken than it has to be" {
   district = chain("depot,A,100\ndepot,B,100\ndepot,C,100")
   expect after_one_step(district, [(0, [stop(2, 10)]), (0, [stop(1, 10)])])

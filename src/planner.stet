@@ -16,6 +16,13 @@ fn ranks(district: District) -> List<List<Int>> {
   by_dependents.filter(rank => not rank.is_empty()).reversed()
 }
 
+// Offers the fuel and the time that are free to each rank in turn, from the highest down.
+fn protect_in_order(edit schedule: Schedule, district: District, ranks: [List<Int>]) {
+  require ranks.map(rank => -district.rank(rank[0])).is_sorted()
+
+  for rank in ranks { urgent.protect(edit schedule, district, rank) }
+}
+
 // How badly some towers fare. The fields are compared in order, and less is better.
 data Harm { dry_days: Int = 0, low_days: Int = 0, shortfall: Int = 0 }
 Harm is Ordered
@@ -42,7 +49,7 @@ fn make_time(edit schedule: Schedule, district: District, ranks: [List<Int>]) {
     if harm == Harm {} { return }
     var trial = copy schedule
     shorten(edit trial, district)
-    for rank in ranks { urgent.protect(edit trial, district, rank) }
+    protect_in_order(edit trial, district, ranks)
     if harm_to(towers, district, trial) >= harm { return }
     schedule = trial
   }
@@ -85,7 +92,7 @@ pub fn plan_runs(district: District) -> Plan {
   // This ends, because each time around a tower gains fuel, and only a lower rank or a later day of
   // its own loses any.
   loop {
-    for rank in all_ranks { urgent.protect(edit schedule, district, rank) }
+    protect_in_order(edit schedule, district, all_ranks)
     rescue_first(edit schedule, district)
     need = first_passed_over(schedule, district) else break
     give_way(edit schedule, district, need)

@@ -2,8 +2,32 @@ import random
 import ./district { Tanker }
 import ./risk
 import ./roads { Site }
-import ./samples { crowded_district, district_of, random_district, tower_row, with_tanker }
+import ./samples {
+  crowded_district, district_of, random_district, schedule_with, stop, tower_row, with_tanker,
+}
 import ./tank { Tank, liter }
+
+test "towers are ranked by how many are behind them" {
+  rows = [tower_row("A", 0), tower_row("B", 0, "A"), tower_row("C", 0, "B"), tower_row("D", 0, "A")]
+  expect ranks(district_of(rows, "depot,A,60")) == [[2], [1, 3], [0]]
+}
+
+test "time that comes free is offered to a relay before the tower behind it" {
+  rows = [tower_row("B", 160), tower_row("A", 160, "B")]
+  district = district_of(rows, "depot,A,200\ndepot,B,200")
+  var schedule = Schedule()
+  make_time(edit schedule, district, ranks(district))
+  expect schedule == schedule_with([(0, [stop(1, 691)]), (1, [stop(0, 691)])])
+}
+
+test "ranks are only planned again as equals while the depot has fuel left" {
+  district = district_of([tower_row("A", 160, "B"), tower_row("B", 160)], "depot,A,200\nA,B,5")
+  stock = each(1382, 1383)
+  before = schedule_with([(0, [stop(0, 691)]), (1, [stop(1, 691)])])
+  var after = copy before
+  share_time(edit after, District { ..district, stock }, ranks(district))
+  expect (after == before) == (stock == 1382)
+}
 
 // The liters that each tower gets, apart from top-ups.
 fn liters_per_tower(district: District) -> List<Int> {
@@ -158,6 +182,18 @@ test "a relay does as well as it would if no lower tower needed anything" (seed:
   }
 }
 
+test "the time that the last shortening saves is offered to the towers in need" {
+  rows: List<Text> = [
+    "A,600,100,0,,9,10,B\n",
+    "B,500,100,170,,7,10,C\n",
+    "C,600,100,160,,10,10,\n",
+    "D,600,100,20,,3,10,\n",
+  ]
+  district = district_of(rows, "depot,A,110\nA,B,90\nA,C,50\ndepot,D,200\nA,D,40")
+  plan = plan_runs(District { ..with_tanker(district, 100), stock: 2400 })
+  expect low_days(plan, 3) == [0, 1, 2, 3, 13, 14]
+}
+
 // These two broke the relay rule before the planner gave way.
 test "a relay's last day comes before the tower behind it" {
   rows: List<Text> = [
@@ -179,4 +215,8 @@ test "a relay doesn't dip to its reserve while the tower behind it is served" {
   ]
   district = district_of(rows, "depot,A,110\ndepot,B,220\nA,B,100\nB,C,10\nC,D,10")
   expect low_days(plan_runs(with_tanker(district, 400)), 2) == [0, 1]
+}
+
+test "a day that a tank may be dry counts for more than days at its reserve" {
+  expect Harm { dry_days: 1, low_days: 1 } > Harm { low_days: 15, shortfall: 1000 * liter }
 }

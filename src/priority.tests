@@ -78,6 +78,11 @@ test "a tank with room for less than half a day's fuel is only owed a stop if th
   expect owed(990, 500, [10]) == 0
 }
 
+test "an earlier stop is no use if the tank is filled again before it's at risk" {
+  expect owed(800, 300, [0, 300, 0, 0]) == 200
+  expect owed(800, 300, [0, 500, 0, 0]) == 0
+}
+
 test "a tank that's too small to be safe keeps the room for its later deliveries" {
   expect owed(449, 449, [0, 1000]) == 550
   expect owed(450, 450, [0, 1000]) == 0
