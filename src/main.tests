@@ -1,4 +1,5 @@
 // These tests run the real main on a simulated machine, where today is Monday 2027-03-01.
+import tasks
 import server/scenarios { CommandResult, run_command, write_file }
 
 const towers_sheet = """
@@ -78,6 +79,33 @@ test "the plan starts today, and follows the options for times" with scenarios {
     expect printed.starts_with("RUNS from Mon 1 Mar 2027 to Sun 14 Mar\n")
     expect printed.contains("06:15  depot") and printed.contains("07:20  Kuje")
   })
+}
+
+test "a run has to be back by the end of the daylight that's given" with scenarios {
+  with_sheets(() => {
+    write_file("towers.csv", towers_sheet.replace("420", "1000"))
+    in_time = run("--tanker 2000 --stop-minutes 7 --daylight 07:00-09:37")
+    expect in_time.exit_code == 0 and in_time.stdout.contains("09:37  depot")
+    too_late = run("--tanker 2000 --stop-minutes 7 --daylight 07:00-09:36")
+    expect too_late.exit_code == 1 and too_late.stdout.contains("doesn't fit in the daylight hours")
+  })
+}
+
+test "a top-up adds no more driving than is allowed" with scenarios {
+  with_sheets(() => {
+    write_file("towers.csv", towers_sheet.replace("420,,5", "420,,1"))
+    expect run("--tanker 2000 --nearby-minutes 30").stdout.contains("09:15  Kwali")
+    expect not run("--tanker 2000 --nearby-minutes 29").stdout.contains("09:15  Kwali")
+  })
+}
+
+test "the day changes at midnight in Nigeria" {
+  _ = tasks.sleep(
+    time.Date { year: 2027, month: 3, day: 1 }.start_of_day() + 23h - Clock.now() - 1s
+  )
+  expect today().day == 1
+  _ = tasks.sleep(1s)
+  expect today().day == 2
 }
 
 test "a mistake in a sheet is reported with its file and line" with scenarios {

@@ -21,3 +21,30 @@ test "a ring is refused" {
 
   expect behind(["", "B"]) fails Mistake { line: 3, message: "the relays form a ring: B" }
 }
+
+type Position = Int where 0 <= it < 4
+
+test "a tower is behind a relay exactly when a chain of links leads to it" (
+  links: List<(Position, Position)>,
+) {
+  var cells = List.filled(4, Text("")), reaches = Set<(Int, Int)>()
+  for (relay, tower) in links {
+    cells[relay] += "ABCD"[tower..tower + 1] + ";"
+    _ = reaches.add((relay, tower))
+  }
+
+  for _ in 0..4 {
+    for (from, middle) in copy reaches {
+      for (relay, tower) in links {
+        if relay == middle { _ = reaches.add((from, tower)) }
+      }
+    }
+  }
+
+  if reaches.any(((from, to)) => from == to) {
+    expect behind(cells.map(cell => cell[..])) fails Mistake { .. }
+  } else {
+    expect behind(cells.map(cell => cell[..]))
+      == List.filled_by(4, relay => [0, 1, 2, 3].filter(tower => reaches.has((relay, tower))))
+  }
+}

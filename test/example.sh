@@ -21,3 +21,11 @@ expect_exit 1 --tanker 3000 --stock 2000
 
 expect_exit 2 --tanker 0
 [ ! -s out ]
+
+# A plan that couldn't be written mustn't look like a success.
+if [ -w /dev/full ]; then
+  code=0
+  "$PROGRAM" "$example/towers.csv" "$example/roads.csv" --start 2027-01-07 --tanker 3000 \
+    > /dev/full 2> errors || code=$?
+  [ "$code" = 3 ] || { echo "a full disk: expected exit code 3, but got $code"; exit 1; }
+fi
