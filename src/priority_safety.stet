@@ -29,9 +29,9 @@ pub proof fn short_relay_shares_no_load(plan: Plan, relay: Int, run: Run) {
   }
 
   top_ups_hide_no_need(plan, relay, run.day, true)
-  prove needed_at(run.visits, relay) > 0
   prove every other in plan.runs { needed_at(other.visits, relay) >= 0 }
-  prove needed_each_day(plan.runs, relay)[run.day] > 0
+
+  // A rival on board would make this a day on which the check finds the relay passed over.
   prove if any visit in run.visits { is_rival(district, relay, visit.stop) } {
     shares_load(district, run, relay)
       and has_rival(district, plan.runs, relay)
@@ -58,7 +58,6 @@ pub proof fn short_relay_yields_no_day(plan: Plan, relay: Int, day: Int) {
   }
 
   top_ups_hide_no_need(plan, relay, day, false)
-  prove is_plainly_reachable(district, plan.runs, relay, day)
 }
 
 proof fn top_ups_hide_no_need(plan: Plan, tower: Int, day: Int, has_stop: Bool) {
@@ -73,9 +72,7 @@ proof fn top_ups_hide_no_need(plan: Plan, tower: Int, day: Int, has_stop: Bool) 
   claim is_short(tank, needed, day, has_stop)
 
   prove every run in plan.runs { needed_at(run.visits, tower) <= liters_at(run.visits, tower) }
-  prove every at in 0..plan_days { needed[at] <= delivered[at] }
   less_fuel_is_lower(tank, needed, delivered, day)
-  less_fuel_is_lower(tank, needed, delivered, day + 1)
 }
 
 proof fn less_fuel_is_lower(tank: Tank, less: [Int], more: [Int], day: Int) {

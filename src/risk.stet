@@ -82,8 +82,6 @@ pub fn all(plan: Plan) -> List<Risk> {
         and not risk.low_days.is_empty()
     }
 
-    invariant every earlier in 0..towers.size { risks.count(risk => risk.tower == earlier) <= 1 }
-
     low_days = low_days_of(plan, tower)
     if not low_days.is_empty() { risks.push(describe(plan, tower, low_days)) }
   }

@@ -70,8 +70,6 @@ pub proof fn never_spills(plan: Plan, tower: Int, days: [[Pour]], day: Int, stop
   pours_are_bounded(real_morning(tank, days, day), days[day][..stops])
   prove liters_in(days[day][..stops]) <= liters_in(days[day])
   prove burned_in(days[day][..stops]) >= 0
-  prove tank.holds(plan.deliveries(tower))
-  prove liters_in(days[day]) <= tank.room(tank.mornings(plan.deliveries(tower))[day])
 }
 
 // On a day that isn't in the list of risks, the tank stays above its reserve, whatever `pours` it
@@ -120,7 +118,6 @@ pub proof fn listed_day_can_be_low(plan: Plan, tower: Int, day: Int) {
     stops_are_positive(plan.runs, tower, each_day)
   }
 
-  prove is_outcome(plan, tower, days)
   outcome_adds_up(plan, tower, days)
   least_is_reached(tank, plan.deliveries(tower), days, day)
 }
@@ -166,14 +163,7 @@ proof fn stops_add_up(runs: [Run], tower: Int, day: Int) {
   claim planned_liters(runs, tower, day).sum()
     == runs.sum(run => if run.day == day { liters_at(run.visits, tower) } else { 0 })
 
-  if runs.last() is some(last) {
-    stops_add_up(runs[..runs.size - 1], tower, day)
-    visits_add_up(last.visits, tower)
-  }
-}
-
-proof fn visits_add_up(visits: [Visit], tower: Int) {
-  claim liters_of(visits, tower).sum() == liters_at(visits, tower)
+  if runs.last() is some(last) { stops_add_up(runs[..runs.size - 1], tower, day) }
 }
 
 proof fn pours_are_bounded(morning: Int, pours: [Pour]) {

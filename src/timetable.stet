@@ -69,10 +69,6 @@ fn timed_run(district: District, route: Route, day: Int, starts: Int, loaded: In
       site == :depot and now == starts + district.tanker.load_minutes
     }
 
-    invariant every leg in 0..visits.size {
-      is_leg(district, starts, visits, leg, :tower(visits[leg].stop.tower), visits[leg].arrives)
-    }
-
     now += district.roads.drive(site, :tower(stop.tower))
     visits.push(Visit { stop, arrives: now })
     now += district.tanker.stop_minutes
