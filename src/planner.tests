@@ -166,8 +166,11 @@ test "the last liters of a relay that runs dry aren't passed down past another r
   expect_relays_are_fueled_first(4294967316)
 }
 
-test "a relay does as well as it would if no lower tower needed anything" (seed: u64) {
-  district = random_district(seed)
+test "a relay does as well as it would if no lower tower needed anything" (
+  seed: u64,
+  is_crowded: Bool,
+) {
+  district = any_district(seed, is_crowded)
   plan = plan_runs(district)
   for index, relay in district.towers {
     if relay.behind.is_empty() or low_days(plan, index).is_empty() { continue }
