@@ -63,24 +63,39 @@ own. A road takes as long in both directions, unless the way back has its own ro
 
 All of this takes the readings, burn rates, outage hours and road times as true.
 
-**Proved.** At whatever hours the grid fails, deliveries that pass the check below never spill, and a
-tank stays above its reserve on each day that isn't counted as at risk. That proof treats a day's
-deliveries to one tower as a single one. Every day that's counted as at risk is in the list of risks
-that the report is given.
-
 **Checked on every run.** The program stops and prints no plan unless all of these hold, and it's
-proved that no plan gets past the check:
+proved that no plan gets past the check. That the planner always passes it is only tested.
 - Liters loaded equal liters delivered plus liters returned. No load is more than the tanker holds or
   the depot has.
 - Each day's deliveries fit in the tank.
 - Each run's start and end are within daylight, and no two runs overlap.
+- A relay outranks every tower behind it, and no tower at risk is passed over. That is, even with every
+  top-up and every stop at a lower rank given up, one more stop or run couldn't bring it more fuel
+  before a day when it's at risk. This leaves out the stops that NOTES.md says aren't made, for a
+  tank that's nearly full or very small. It doesn't try moving the stops of an equal or higher rank.
+
+**Proved,** of every plan that passes the check:
+- Each arrival and each return allows exactly for the loading, the stops and the drives before it, so
+  every stop is made in daylight too. Finding the drive times from the roads is only tested.
+- No stop spills, at whatever hours the grid fails and however many stops a tower has in a day.
+- On a day that isn't in the list of risks, a tank stays above its reserve. On a day that is, some
+  timing of the outages takes it to its reserve. The list has no other towers and none twice, and it's
+  the one that the report is given.
+- Topping up adds no run, and leaves every needed stop in its run, in its order and with its liters.
+- Say that a tower can be reached, holds over two days' fuel above its reserve, and is at risk
+  tomorrow. If a run brings it needed fuel today and leaves room in its tank, that run has nothing
+  for the towers behind it and no top-up. If it has room for half a day's fuel and is within a day's
+  round trip, and today the tanker serves only those towers and top-ups, or nobody, then they get no
+  fuel on any day. The rest of the check on passing over is only tested.
 
 **Only tested,** on examples and on random districts:
-- A relay is protected before the towers behind it, and top-ups take nothing that a tower needs.
 - With enough fuel and time, and a tank that holds over three days' fuel above its reserve, no tower
   is at risk after the first day.
-- The times of a run follow from the roads, and several deliveries to one tower in a day are safe.
-- Reading the sheets, projecting an old reading, the reasons for a risk, and the printing.
+- A relay is at risk on no more days than if no lower tower needed anything.
+- The order of stops within a day, and which towers get top-ups.
+- The quickest drives and which towers are behind which, each against a plain search.
+- Reading the sheets and the options, projecting an old reading, the days that a tank may be dry, the
+  reasons for a risk, the printing and the exit codes.
 
 The planner looks for short routes, and may miss the shortest. When the tanker's days are nearly full,
 it may leave a tower at risk that a perfect plan would save. A thousand towers take about a second.
