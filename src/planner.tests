@@ -71,6 +71,15 @@ fn low_days(plan: Plan, tower: Int) -> List<Int> {
   risk.all(plan).first_where(found => found.tower == tower)?.low_days else []
 }
 
+fn dry_days(plan: Plan, tower: Int) -> List<Int> {
+  risk.all(plan).first_where(found => found.tower == tower)?.dry_days else []
+}
+
+test "a small tank gets the few liters that keep it from running dry" {
+  rows = ["A,300,30,235,,7,20,B\n", tower_row("B", 160)]
+  expect dry_days(plan_runs(district_of(rows, "depot,A,60\nA,B,10")), 0) == []
+}
+
 fn any_district(seed: u64, is_crowded: Bool) -> District {
   if is_crowded { crowded_district(seed) } else { random_district(seed) }
 }
