@@ -3,7 +3,8 @@ import ./district { Tanker }
 import ./risk
 import ./roads { Site }
 import ./samples {
-  crowded_district, district_of, random_district, schedule_with, stop, tower_row, with_tanker,
+  crowded_district, district_of, random_district, schedule_with, small_tanks, stop, tower_row,
+  with_tanker,
 }
 import ./tank { Tank, liter }
 
@@ -155,6 +156,30 @@ test "with fuel and time enough, no tower is at risk after the first day" (seed:
   plan = plan_runs(District { ..with_time_to_spare(random_district(seed)), stock: none })
   for index, tower in plan.district.towers {
     if is_roomy(tower.tank) { expect low_days(plan, index).all(day => day == 0) }
+  }
+}
+
+// On how many days a tank may be low, and on how many dry, if it's filled on every one.
+fn bad_days_if_filled_daily(tank: Tank) -> (Int, Int) {
+  var least: Int = tank.opening, most: Int = tank.opening, low = 0, dry = 0
+  for _ in 0..=14 {
+    if least - tank.daily_burn <= tank.reserve * liter { low += 1 }
+    if least - tank.daily_burn <= 0 { dry += 1 }
+    poured = (tank.capacity * liter - most) / liter * liter
+    least = max(least + poured - tank.daily_burn, 0)
+    most = max(most - tank.daily_burn, 0) + poured
+  }
+
+  (low, dry)
+}
+
+test "with fuel and time enough, a tank of any size does as well as if it were filled daily" (
+  seed: u64,
+) {
+  plan = plan_runs(with_time_to_spare(small_tanks(seed)))
+  for index, tower in plan.district.towers {
+    (low, dry) = bad_days_if_filled_daily(tower.tank)
+    expect low_days(plan, index).size <= low and dry_days(plan, index).size <= dry
   }
 }
 

@@ -96,6 +96,20 @@ pub fn crowded_district(seed: u64) -> District {
   }
 }
 
+// A chain of relays whose tanks hold from one to four days' fuel.
+pub fn small_tanks(seed: u64) -> District {
+  var rng = random.new(seed), tower_rows = List<Text>(), road_rows = ""
+  for tower in 0..5 {
+    capacity = 100 + rng.below(300)
+    levels = "{capacity},{rng.below(capacity / 2)},{rng.below(capacity + 1)},"
+    burn = "{9 + rng.below(2)}.{rng.below(100).zero_pad(2)},10"
+    tower_rows.push("T{tower},{levels},{burn},{if tower < 4 { "T{tower + 1}" } else { "" }}\n")
+    road_rows += "depot,T{tower},{10 + rng.below(60)}\n"
+  }
+
+  district_of(tower_rows, road_rows)
+}
+
 pub fn with_tanker(district: District, liters: TankerLiters) -> District {
   District { ..district, tanker: Tanker { ..district.tanker, capacity: liters } }
 }
