@@ -89,8 +89,8 @@ proved that no plan gets past the check. That the planner always passes it is on
   fuel on any day. The rest of the check on passing over is only tested.
 
 **Only tested,** on examples and on random districts:
-- With enough fuel and time, and a tank that holds over three days' fuel above its reserve, no tower
-  is at risk after the first day.
+- With enough fuel and time, no tank is low or dry on more days than if it were filled daily. One that
+  holds over three days' fuel above its reserve isn't at risk after the first day.
 - A relay is at risk on no more days than if no lower tower needed anything.
 - The order of stops within a day, and which towers get top-ups.
 - The quickest drives and which towers are behind which, each against a plain search.

@@ -80,7 +80,10 @@ fn need_on(tank: Tank, needed: [Int], tower: Int, day: Int) -> Need? {
   }
 
   lacking = tank.lacking(needed, day, due)
-  is_worth_a_stop = needed[day] > 0 or room >= lacking or 2 * room * liter >= tank.daily_burn
+  is_worth_a_stop = needed[day] > 0
+    or room >= lacking
+    or 2 * room * liter >= tank.daily_burn
+    or tank.is_kept_running(needed, day, due, room)
   if room > 0 and is_worth_a_stop {
     Need { tower, day, due, liters: min(room, lacking) }
   } else {

@@ -74,6 +74,7 @@ test "a tank with room for less than half a day's fuel is only owed a stop if th
   expect owed(750, 500, [0]) == 250
   expect owed(751, 500, [0]) == 0
   expect owed(900, 440, [0]) == 81
+  expect owed(900, 499, [0]) == 100
   expect owed(990, 500, [4]) == 6
   expect owed(990, 500, [10]) == 0
 }

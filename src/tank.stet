@@ -93,6 +93,11 @@ pub fn Tank.lacking(self, delivered: [Int], day: Int, due: Int) -> Int {
   (@reserve * liter - left) / liter + 1
 }
 
+// Whether the tank may run dry on `due`, and these liters on `day` would prevent that.
+pub fn Tank.is_kept_running(self, delivered: [Int], day: Int, due: Int, liters: Int) -> Bool {
+  @may_run_dry(@mornings(delivered)[due]) and liters >= @lacking(delivered, day, due) - @reserve
+}
+
 // How far the tank is from being safe on this day, which is 0 if it's safe.
 pub fn Tank.shortfall(self, morning: Level) -> Int {
   claim (result > 0) == @is_at_risk(morning)

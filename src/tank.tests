@@ -43,6 +43,12 @@ test "what's lacking is just enough to stay above the reserve" {
   expect tank_with(0).lacking([0, 0], 1, 2) == 221
 }
 
+test "a tank is only kept running by enough fuel, and only if it may run dry" {
+  expect tank_with(100).is_kept_running([0], 0, 1, 21)
+  expect not tank_with(100).is_kept_running([0], 0, 1, 20)
+  expect not tank_with(121).is_kept_running([0], 0, 1, 21)
+}
+
 test "less fuel is only worse on a day that's at risk" {
   expect tank_with(300).first_worse_day([0, 0], [100, 0]) is none
   expect tank_with(300).first_worse_day([0, 0, 0, 0], [0, 0, 5, 0]) == 3

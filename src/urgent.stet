@@ -27,9 +27,11 @@ fn protect_on(edit schedule: Schedule, district: District, tower: Int, due: Int)
       lacking = tank.lacking(delivered, day, due)
       if lacking == 0 { return }
 
-      // A tank that's nearly full and still won't last isn't worth a stop.
+      // A tank that's nearly full isn't worth a stop that saves it from nothing.
       room = tank.extra_room(delivered, day)
-      if delivered[day] == 0 and room < lacking and 2 * room * liter < tank.daily_burn { continue }
+      if delivered[day] == 0 and 2 * room * liter < tank.daily_burn {
+        if room < lacking and not tank.is_kept_running(delivered, day, due, room) { continue }
+      }
 
       stop = Stop { tower, liters: schedule.in_stock(district, min(lacking, room)) }
       if stop.liters == 0 { continue }
