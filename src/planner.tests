@@ -81,6 +81,18 @@ test "a small tank gets the few liters that keep it from running dry" {
   expect dry_days(plan_runs(district_of(rows, "depot,A,60\nA,B,10")), 0) == []
 }
 
+test "a tower's share of short fuel comes in time, if the tanker has time" {
+  rows: List<Text> = [
+    "A,2000,300,120,,5.6,12,B\n",
+    "B,1500,225,220,,3.9,17,\n",
+    "C,1000,200,180,,6,9,\n",
+    "D,1000,150,350,,2,9,\n",
+  ]
+  district = district_of(rows, "depot,A,85\nA,B,90\ndepot,C,10\nC,D,55")
+  tanker = Tanker { ..district.tanker, capacity: 1000, stop_minutes: 30 }
+  expect not low_days(plan_runs(District { ..district, tanker, stock: 1700 }), 2).has(1)
+}
+
 fn any_district(seed: u64, is_crowded: Bool) -> District {
   if is_crowded { crowded_district(seed) } else { random_district(seed) }
 }
