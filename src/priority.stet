@@ -2,8 +2,8 @@
 // planner's search for slots, so it doesn't use that.
 import ./district { District }
 import ./priority_terms {
-  has_rival, is_all_rivals, is_plainly_reachable, is_short, least_on, most_on, needed_at,
-  needed_each_day, shares_load,
+  comes_after, has_rival, is_all_rivals, is_plainly_reachable, is_short, least_on, most_on,
+  needed_at, needed_each_day, shares_load,
 }
 import ./roads { Site }
 import ./schedule { Stop }
@@ -21,7 +21,7 @@ pub fn passed_over(district: District, runs: [Run], tower: Int) -> List<Need> {
   claim every day in 0..plan_days {
     if is_short(tank, liters, day, liters[day] > 0)
         and is_plainly_reachable(district, runs, tower, day)
-        and has_rival(district, runs, tower)
+        and (has_rival(district, runs, tower) or comes_after(liters, day))
         and district.roads.is_connected(tower) {
       not result.is_empty()
     }

@@ -2,8 +2,8 @@
 import ./plan { Plan }
 import ./priority { passed_over }
 import ./priority_terms {
-  fits_in_daylight, has_rival, is_all_rivals, is_plainly_reachable, is_rival, is_short, least_on,
-  most_on, needed_at, needed_each_day, shares_load,
+  comes_after, fits_in_daylight, has_rival, is_all_rivals, is_plainly_reachable, is_rival, is_short,
+  least_on, most_on, needed_at, needed_each_day, shares_load,
 }
 import ./tank { Tank, plan_days }
 import ./timetable { Run, liters_at }
@@ -40,7 +40,7 @@ pub proof fn short_relay_shares_no_load(plan: Plan, relay: Int, run: Run) {
 }
 
 // If a tower is left short on a day when the tanker is idle, or only serves the towers behind it
-// and top-ups, then those get no fuel on any day.
+// and top-ups, then those get no fuel on any day. Nor is its own fuel kept for a later day.
 pub proof fn short_relay_yields_no_day(plan: Plan, relay: Int, day: Int) {
   spec district = plan.district
 
@@ -55,6 +55,7 @@ pub proof fn short_relay_yields_no_day(plan: Plan, relay: Int, day: Int) {
 
   claim if passed_over(district, plan.runs, relay) returns _ {
     not has_rival(district, plan.runs, relay)
+      and not comes_after(needed_each_day(plan.runs, relay), day)
   }
 
   top_ups_hide_no_need(plan, relay, day, false)

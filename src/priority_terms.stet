@@ -71,6 +71,10 @@ pub spec fn needed_each_day(runs: [Run], tower: Int) -> [Int] {
     .map(day => runs.sum(run => if run.day == day { needed_at(run.visits, tower) } else { 0 }))
 }
 
+pub spec fn comes_after(delivered: [Int], day: Int) -> Bool {
+  any later, liters in delivered { later > day and liters > 0 }
+}
+
 // The least and the most that the tank can hold on this morning.
 pub spec fn least_on(tank: Tank, delivered: [Int], day: Int) -> Int {
   if day <= 0 or day > delivered.size { return tank.opening }
