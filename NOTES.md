@@ -17,7 +17,7 @@
 - A tank that would end a day exactly at its reserve has reached it.
 - Towers are ranked by how many others are behind them, even in unrelated chains. A rank gets its fuel for the whole plan before a lower one gets any, even if the lower one runs dry first.
 - Towers of one rank share a shortage a day at a time, and the one that would run dry first goes first.
-- A tower at risk takes time, room on board and fuel from any lower rank, even if that only brings it a few liters. Its own later deliveries are cut to make room, unless its tank holds no more than two days' fuel above its reserve.
+- A tower at risk takes time, room on board and fuel from any lower rank, even if that only brings it a few liters. If the depot has no more, its own later fuel is brought forward. Its later deliveries are also cut to make room in its tank, unless that holds no more than two days' fuel above its reserve.
 - If a relay can't be saved, such as one with no road, the towers behind it are still served.
 - A tower behind a relay that's at risk is named in the relay's entry. It only has its own entry if its own tank is at risk.
 - The tanker leaves as full as the depot can make it, and what it brings back is stock again.

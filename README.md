@@ -86,7 +86,8 @@ proved that no plan gets past the check. That the planner always passes it is on
   tomorrow. If a run brings it needed fuel today and leaves room in its tank, that run has nothing
   for the towers behind it and no top-up. If it has room for half a day's fuel and is within a day's
   round trip, and today the tanker serves only those towers and top-ups, or nobody, then they get no
-  fuel on any day. The rest of the check on passing over is only tested.
+  fuel on any day, and its own needed fuel isn't kept for a later one. The rest of the check on
+  passing over is only tested.
 
 **Only tested,** on examples and on random districts:
 - With enough fuel and time, no tank is low or dry on more days than if it were filled daily. One that

@@ -28,14 +28,16 @@ pub fn give_way(edit schedule: Schedule, district: District, need: Need) {
     schedule.cancel(day, tower)
   }
 
-  before = schedule.deliveries(need.tower)[need.day]
-  stop = Stop { tower: need.tower, liters: schedule.in_stock(district, need.liters) }
-  urgent.squeeze_in(edit schedule, district, need.day, stop)
-  if schedule.deliveries(need.tower)[need.day] == before {
+  before = schedule.deliveries(need.tower)
+  late = before[need.due..].sum()
+  liters = min(need.liters, schedule.in_stock(district, need.liters) + late)
+  urgent.squeeze_in(edit schedule, district, need.day, Stop { tower: need.tower, liters })
+  if schedule.deliveries(need.tower)[need.day] == before[need.day] {
     panic("a tower that was passed over has a slot once the lower ranks give way")
   }
 
   trim_to_fit(edit schedule, district, need.tower)
+  trim_to_stock(edit schedule, district, need.tower)
 }
 
 // The day and the tower of each stop of a lower rank, with the lowest and the latest first.
@@ -55,6 +57,15 @@ fn trim_to_fit(edit schedule: Schedule, district: District, tower: Int) {
   for day in 0..plan_days {
     delivered = schedule.deliveries(tower)
     excess = delivered[day] - tank.room(tank.mornings(delivered)[day])
+    if excess > 0 { schedule.take_back(day, tower, excess) }
+  }
+}
+
+// Whatever the depot lacks comes off the tower's last deliveries.
+fn trim_to_stock(edit schedule: Schedule, district: District, tower: Int) {
+  stock = district.stock else return
+  for day in reverse 0..plan_days {
+    excess = schedule.liters() - stock
     if excess > 0 { schedule.take_back(day, tower, excess) }
   }
 }

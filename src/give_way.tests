@@ -35,6 +35,12 @@ test "a later delivery is cut, so that the tank isn't overfilled" {
     == schedule_with([(0, [stop(0, 41)]), (1, [stop(0, 839)]), (1, [stop(0, 10)])])
 }
 
+test "with no other fuel to be had, a tower's last delivery is brought forward" {
+  district = District { ..chain("depot,A,10"), stock: 130 }
+  expect after_one_step(district, [(1, [stop(0, 100)]), (2, [stop(0, 30)])])
+    == schedule_with([(0, [stop(0, 41)]), (1, [stop(0, 89)])])
+}
+
 test "a schedule that puts relays last is mended, at no cost to an equal or higher rank" (
   seed: u64,
 ) {

@@ -23,7 +23,7 @@ test "runs follow each other, with time to load, drive and stop" {
 }
 
 test "returned fuel can be loaded again" {
-  plan = check(District { ..three_towers(0, 0, 0), stock: 900 }, [[(0, 500)], [(1, 400)]])
+  plan = check(District { ..three_towers(400, 400, 400), stock: 900 }, [[(0, 500)], [(1, 400)]])
   expect plan.runs.map(run => (run.loaded, run.returned)) == [(900, 400), (400, 0)]
 }
 

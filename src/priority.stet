@@ -13,8 +13,15 @@ import ./timetable { Run }
 // The tower is at risk on `due`, and has room for these liters on `day`, which is earlier.
 pub data Need { tower: Int, day: Int, due: Int, liters: Int }
 
+// Whether some of the tower's own fuel comes too late to help.
+fn Need.is_met_late(self, needed: [Int]) -> Bool {
+  claim if comes_after(needed, @due - 1) { result }
+
+  needed[@due..].any(liters => liters > 0)
+}
+
 // The needs that one more stop or run could meet, at least in part, if every top-up and every stop
-// at a tower of a lower rank were given up.
+// at a tower of a lower rank were given up, and the tower's own later fuel were brought forward.
 pub fn passed_over(district: District, runs: [Run], tower: Int) -> List<Need> {
   spec tank = district.towers[tower].tank
   spec liters = needed_each_day(runs, tower)
@@ -31,9 +38,8 @@ pub fn passed_over(district: District, runs: [Run], tower: Int) -> List<Need> {
   var found = List<Need>()
   for day in 0..plan_days {
     need = need_on(district.towers[tower].tank, needed, tower, day) else continue
-    if has_time_for(district, runs, tower, day) and has_fuel_for(district, runs, tower) {
-      found.push(need)
-    }
+    if not has_time_for(district, runs, tower, day) { continue }
+    if need.is_met_late(needed) or has_fuel_for(district, runs, tower) { found.push(need) }
   }
 
   found
@@ -61,7 +67,7 @@ fn is_small(tank: Tank) -> Bool {
 
 fn need_on(tank: Tank, needed: [Int], tower: Int, day: Int) -> Need? {
   claim if 0 <= day < needed.size and is_short(tank, needed, day, needed[day] > 0) {
-    result is not none
+    result is some(need) and need.due == day + 1
   }
 
   mornings = tank.mornings(needed)

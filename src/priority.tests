@@ -37,6 +37,12 @@ test "the depot's last liter can't go to a tower behind a relay that needs it" {
   expect days(District { ..far_apart(""), stock: 692 }, runs).size == 13
 }
 
+test "an empty depot is no excuse for bringing a tower's own fuel late" {
+  district = District { ..far_apart(""), stock: 300 }
+  expect days(district, [(1, [stop(0, 300)])]) == [0]
+  expect days(district, [(0, [stop(0, 300)])]) == []
+}
+
 test "room on board can't go to a tower behind a relay that needs it" {
   runs: List<(Int, List<Stop>)> = [(0, [stop(0, 40), stop(1, 660)]), (1, [stop(0, 700)])]
   expect days(with_tanker(neighbors("B"), 700), runs) == [0]

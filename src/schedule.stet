@@ -90,10 +90,12 @@ pub fn Schedule.deliveries(self, tower: Int) -> List<Int> {
   }))
 }
 
+pub fn Schedule.liters(self) -> Int { @days.sum(routes => routes.sum(route => route.liters())) }
+
 // As much of `wanted` as the depot still has.
 pub fn Schedule.in_stock(self, district: District, wanted: Int) -> Int {
   stock = district.stock else return wanted
-  min(wanted, stock - @days.sum(routes => routes.sum(route => route.liters())))
+  min(wanted, stock - @liters())
 }
 
 // The best slot in each of the day's runs, and a run of its own, wherever there's time and room.
