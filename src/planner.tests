@@ -266,6 +266,17 @@ test "a relay doesn't dip to its reserve while the tower behind it is served" {
   expect low_days(plan_runs(with_tanker(district, 400)), 2) == [0, 1]
 }
 
+test "a far relay isn't left at risk so that two runs can stop at the tower behind it" {
+  rows: List<Text> = [
+    "A,724,100,673,,12,10,B\n",
+    "B,540,100,390,,10,10,C\n",
+    "C,280,100,247,,5,10,D\n",
+    "D,451,100,353,,9,10,\n",
+  ]
+  district = district_of(rows, "depot,A,188\nA,B,7\nA,D,17\ndepot,C,250")
+  expect low_days(plan_runs(district), 2) == []
+}
+
 test "a day that a tank may be dry counts for more than days at its reserve" {
   expect Harm { dry_days: 1, low_days: 1 } > Harm { low_days: 15, shortfall: 1000 * liter }
 }
