@@ -3,8 +3,8 @@ import ./district { Tanker }
 import ./risk
 import ./roads { Site }
 import ./samples {
-  crowded_district, district_of, random_district, schedule_with, small_tanks, stop, tower_row,
-  with_tanker,
+  crowded_district, district_of, far_relay, random_district, schedule_with, small_tanks, stop,
+  tower_row, with_tanker,
 }
 import ./tank { Tank, liter }
 
@@ -212,6 +212,18 @@ test "the last liters of a relay that runs dry aren't passed down past another r
   expect_relays_are_fueled_first(4294967316)
 }
 
+// The plan if no tower of a lower rank than this one needed anything.
+fn plan_alone(district: District, relay: Int) -> Plan {
+  var alone = copy district
+  for edit tower in alone.towers {
+    if tower.behind.size < district.rank(relay) {
+      tower.tank = Tank { capacity: 1, reserve: 0, daily_burn: 0, opening: liter }
+    }
+  }
+
+  plan_runs(alone)
+}
+
 test "a relay does as well as it would if no lower tower needed anything" (
   seed: u64,
   is_crowded: Bool,
@@ -220,14 +232,24 @@ test "a relay does as well as it would if no lower tower needed anything" (
   plan = plan_runs(district)
   for index, relay in district.towers {
     if relay.behind.is_empty() or low_days(plan, index).is_empty() { continue }
-    var alone = copy district
-    for edit tower in alone.towers {
-      if tower.behind.size < relay.behind.size {
-        tower.tank = Tank { capacity: 1, reserve: 0, daily_burn: 0, opening: liter }
-      }
-    }
+    expect low_days(plan_alone(district, index), index).size >= low_days(plan, index).size
+  }
+}
 
-    expect low_days(plan_runs(alone), index).size >= low_days(plan, index).size
+fn first_avoidable_day(plan: Plan, tower: Int) -> Int {
+  low_days(plan, tower).first_where(day => day > 0) else 15
+}
+
+// A relay that runs dry in either plan may have other bad days in each, after the first.
+test "lower towers cost a relay nothing, even where each day has time for one run" (seed: u64) {
+  district = far_relay(seed)
+  plan = plan_runs(district)
+  for relay in 0..3 {
+    alone = plan_alone(district, relay)
+    expect first_avoidable_day(plan, relay) >= first_avoidable_day(alone, relay)
+    if dry_days(alone, relay).is_empty() {
+      expect low_days(plan, relay).size <= low_days(alone, relay).size
+    }
   }
 }
 

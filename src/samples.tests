@@ -110,6 +110,24 @@ pub fn small_tanks(seed: u64) -> District {
   district_of(tower_rows, road_rows)
 }
 
+// A chain of relays from A to D. A day has time for a run to C, or for one to the other three.
+pub fn far_relay(seed: u64) -> District {
+  var rng = random.new(seed), tower_rows = List<Text>()
+  for (name, behind, least_hours, more_hours) in [
+    ("A", "B", 35, 45),
+    ("B", "C", 35, 45),
+    ("C", "D", 25, 20),
+    ("D", "", 25, 20),
+  ] {
+    burn = 5 + rng.below(8)
+    capacity = 100 + burn * (least_hours + rng.below(more_hours))
+    tower_rows.push("{name},{capacity},100,{rng.below(capacity + 1)},,{burn},10,{behind}\n")
+  }
+
+  near = "depot,A,{150 + rng.below(50)}\nA,B,{rng.below(30)}\nA,D,{rng.below(30)}\n"
+  district_of(tower_rows, near + "depot,C,{250 + rng.below(50)}")
+}
+
 pub fn with_tanker(district: District, liters: TankerLiters) -> District {
   District { ..district, tanker: Tanker { ..district.tanker, capacity: liters } }
 }
