@@ -92,7 +92,8 @@ proved that no plan gets past the check. That the planner always passes it is on
 **Only tested,** on examples and on random districts:
 - With enough fuel and time, no tank is low or dry on more days than if it were filled daily. One that
   holds over three days' fuel above its reserve isn't at risk after the first day.
-- A relay is at risk on no more days than if no lower tower needed anything.
+- A relay is at risk no sooner, and on no more days, than if no lower tower needed anything. But one
+  that would run dry even then can, rarely, have other bad days and a few more of them.
 - The order of stops within a day, and which towers get top-ups.
 - The quickest drives and which towers are behind which, each against a plain search.
 - Reading the sheets and the options, projecting an old reading, the days that a tank may be dry, the

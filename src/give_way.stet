@@ -8,10 +8,10 @@ import ./timetable { runs_of }
 import ./urgent
 
 // The highest rank comes first, and within it the earliest risk. A stop goes as late as it can.
-pub fn first_passed_over(schedule: Schedule, district: District) -> Need? {
+pub fn first_passed_over(schedule: Schedule, district: District, towers: [Int]) -> Need? {
   runs = runs_of(district, schedule)
   var needs = List<Need>()
-  for tower in 0..district.towers.size { needs.append(passed_over(district, runs, tower)) }
+  for tower in towers { needs.append(passed_over(district, runs, tower)) }
   needs.min_by(need => (-district.rank(need.tower), need.due, -need.day))
 }
 

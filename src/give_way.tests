@@ -1,9 +1,13 @@
 import ./plan { Plan }
 import ./samples { crowded_district, district_of, relays_last, schedule_with, stop, tower_row }
 
+fn first_need(schedule: Schedule, district: District) -> Need? {
+  first_passed_over(schedule, district, List.filled_by(district.towers.size, tower => tower))
+}
+
 fn after_one_step(district: District, runs: [(Int, List<Stop>)]) -> Schedule {
   var schedule = schedule_with(runs)
-  need = first_passed_over(schedule, district) else panic("the test passes a tower over")
+  need = first_need(schedule, district) else panic("the test passes a tower over")
   give_way(edit schedule, district, need)
   schedule
 }
@@ -15,7 +19,7 @@ fn chain(roads: Str) -> District {
 
 test "a relay's need is met first, even if the tower behind it is at risk sooner" {
   district = district_of([tower_row("A", 160), tower_row("B", 400, "A")], "depot,A,60\nA,B,10")
-  expect first_passed_over(Schedule(), district) == Need { tower: 1, day: 4, due: 5, liters: 1 }
+  expect first_need(Schedule(), district) == Need { tower: 1, day: 4, due: 5, liters: 1 }
 }
 
 test "the lowest rank gives up its time first, and no more is taken than it has to be" {
@@ -46,7 +50,7 @@ test "a schedule that puts relays last is mended, at no cost to an equal or high
 ) {
   district = crowded_district(seed)
   var schedule = relays_last(district)
-  while first_passed_over(schedule, district) is some(need) {
+  while first_need(schedule, district) is some(need) {
     before = schedule
     give_way(edit schedule, district, need)
     (had, has) = (before.deliveries(need.tower), schedule.deliveries(need.tower))

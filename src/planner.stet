@@ -23,6 +23,17 @@ fn protect_in_order(edit schedule: Schedule, district: District, ranks: [List<In
   for rank in ranks { urgent.protect(edit schedule, district, rank) }
 }
 
+// Offers what's free, and has other stops give way until none of `owed` is passed over.
+fn meet_needs(edit schedule: Schedule, district: District, ranks: [List<Int>], owed: [Int]) {
+  // This ends, because each time around a tower gains fuel, and only a lower rank or a later day of
+  // its own loses any.
+  loop {
+    protect_in_order(edit schedule, district, ranks)
+    need = first_passed_over(schedule, district, owed) else return
+    give_way(edit schedule, district, need)
+  }
+}
+
 // How badly some towers fare. The fields are compared in order, and less is better.
 data Harm { dry_days: Int = 0, low_days: Int = 0, shortfall: Int = 0 }
 Harm is Ordered
@@ -40,17 +51,17 @@ fn harm_to(towers: [Int], district: District, schedule: Schedule) -> Harm {
   harm
 }
 
-// Shortens the runs and offers the saved time to the ranks in order, for as long as that helps.
-// Shorter runs tend to fill the early days, so they're only kept if they do help.
-fn make_time(edit schedule: Schedule, district: District, ranks: [List<Int>]) {
-  towers = ranks.flat_map(rank => rank)
+// Shortens the runs and offers the saved time to the ranks in order, for as long as that helps,
+// with a higher rank counting first. Shorter runs tend to fill the early days, so they're only kept
+// if they do help.
+fn make_time(edit schedule: Schedule, district: District, ranks: [List<Int>], owed: [Int]) {
   loop {
-    harm = harm_to(towers, district, schedule)
-    if harm == Harm {} { return }
+    harms = ranks.map(rank => harm_to(rank, district, schedule))
+    if harms.all(harm => harm == Harm {}) { return }
     var trial = copy schedule
     shorten(edit trial, district)
-    protect_in_order(edit trial, district, ranks)
-    if harm_to(towers, district, trial) >= harm { return }
+    meet_needs(edit trial, district, ranks, owed)
+    if ranks.map(rank => harm_to(rank, district, trial)) >= harms { return }
     schedule = trial
   }
 }
@@ -67,35 +78,38 @@ fn share_time(edit schedule: Schedule, district: District, ranks: [List<Int>]) {
 
   var trial = Schedule()
   urgent.protect(edit trial, district, towers)
-  make_time(edit trial, district, [towers])
+  make_time(edit trial, district, [towers], owed: [])
   is_fair = ranks[..ranks.size - 1].all(rank => rank.all(tower => {
     tank = district.towers[tower].tank
     tank.first_worse_day(trial.deliveries(tower), schedule.deliveries(tower)) is none
   }))
 
-  if is_fair and harm_to(towers, district, trial) < harm { schedule = trial }
+  if is_fair and harm_to(towers, district, trial) < harm {
+    schedule = trial
+    make_time(edit schedule, district, ranks, owed: towers)
+  }
 }
 
-// Each rank gets its fuel and its time for the whole plan before the next is looked at.
+// Each rank gets its fuel and its time for the whole plan before the next is looked at. It has to
+// get all that it can by then, because a lower rank's stops can make a run too useful to move.
 pub fn plan_runs(district: District) -> Plan {
-  var schedule = Schedule()
+  var schedule = Schedule(), towers = List<Int>()
   all_ranks = ranks(district)
   for at, rank in all_ranks {
+    towers.extend(rank)
     urgent.protect(edit schedule, district, rank)
-    make_time(edit schedule, district, all_ranks[..at + 1])
+    make_time(edit schedule, district, all_ranks[..at + 1], owed: towers)
     share_time(edit schedule, district, all_ranks[..at + 1])
   }
 
   // Whatever the last shortening saves is offered to the towers in need before any top-up.
   shorten(edit schedule, district)
-
-  // This ends, because each time around a tower gains fuel, and only a lower rank or a later day of
-  // its own loses any.
   loop {
-    protect_in_order(edit schedule, district, all_ranks)
+    meet_needs(edit schedule, district, all_ranks, owed: towers)
     rescue_first(edit schedule, district)
-    need = first_passed_over(schedule, district) else break
-    give_way(edit schedule, district, need)
+
+    // A run's new order may have made time for another stop.
+    if first_passed_over(schedule, district, towers) is none { break }
   }
 
   top_up(edit schedule, district)

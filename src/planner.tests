@@ -17,7 +17,7 @@ test "time that comes free is offered to a relay before the tower behind it" {
   rows = [tower_row("B", 160), tower_row("A", 160, "B")]
   district = district_of(rows, "depot,A,200\ndepot,B,200")
   var schedule = Schedule()
-  make_time(edit schedule, district, ranks(district))
+  make_time(edit schedule, district, ranks(district), owed: [])
   expect schedule == schedule_with([(0, [stop(1, 691)]), (1, [stop(0, 691)])])
 }
 
@@ -274,7 +274,7 @@ test "a relay's last day comes before the tower behind it" {
     "D,500,100,460,,5,10,\n",
   ]
   district = district_of(rows, "depot,A,230\ndepot,B,70\nA,B,50\ndepot,C,200\nB,C,100\nA,D,20")
-  expect risk.all(plan_runs(with_tanker(district, 100))).map(found => found.tower) == [3]
+  expect risk.all(plan_runs(with_tanker(district, 100))).is_empty()
 }
 
 test "a relay doesn't dip to its reserve while the tower behind it is served" {
