@@ -1,6 +1,6 @@
 import ./district { District }
 import ./planner { plan_runs }
-import ./samples { district_of, three_towers, tower_row }
+import ./samples { district_of, three_towers, tower_row, with_tanker }
 
 fn causes_in(district: District) -> List<(Int, List<Cause>)> {
   all(plan_runs(district)).map(risk => (risk.tower, risk.causes))
@@ -37,4 +37,18 @@ test "a tower may lack time, and then fuel" {
   expect causes_in(district) == [(1, [:no_time])]
   expect causes_in(District { ..district, stock: 500 })
     == [(1, [:no_time, :no_fuel]), (0, [:no_fuel])]
+}
+
+test "an empty depot is named even if the tank is too small, and an idle tanker isn't blamed" {
+  expect causes_in(District { ..district_of(["A,1000,100,1000,,45,10,"], "depot,A,60"), stock: 0 })
+    == [(0, [:small_tank, :no_fuel])]
+  expect causes_in(District { ..district_of(["A,300,30,30,,7,16,"], "depot,A,40"), stock: 0 })
+    == [(0, [:already_low, :small_tank, :no_fuel])]
+}
+
+test "a lack of time is named if more fuel alone wouldn't help" {
+  rows: List<Text> = ["A,750,75,310,,8.2,19,\n", "B,300,60,270,,8.5,21,\n"]
+  district = with_tanker(district_of(rows, "depot,A,195\ndepot,B,115"), 500)
+  expect causes_in(district).has((0, [:no_time]))
+  expect causes_in(District { ..district, stock: 1000 }).has((0, [:no_time, :no_fuel]))
 }
