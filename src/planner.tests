@@ -3,8 +3,8 @@ import ./district { Tanker }
 import ./risk
 import ./roads { Site }
 import ./samples {
-  crowded_district, district_of, far_relay, random_district, schedule_with, small_tanks, stop,
-  tower_row, with_tanker,
+  bad_days_if_filled_daily, crowded_district, district_of, far_relay, random_district,
+  schedule_with, small_tanks, stop, tower_row, with_tanker, with_time_to_spare,
 }
 import ./tank { Tank, liter }
 
@@ -149,16 +149,6 @@ test "whenever the grid fails, no tank spills, or is low on a day that isn't lis
   }
 }
 
-// The same tanks, with a tanker that has time for everything.
-fn with_time_to_spare(district: District) -> District {
-  names = district.towers.map(tower => tower.name)
-  District {
-    ..district,
-    roads: roads.read("from,to,minutes\n" + names.map(name => "depot,{name},1\n").join(""), names),
-    tanker: Tanker { ..district.tanker, load_minutes: 1, stop_minutes: 1 },
-  }
-}
-
 // With three days of fuel above its reserve, any day's delivery can save the next.
 fn is_roomy(tank: Tank) -> Bool {
   (tank.capacity - tank.reserve - 1) * liter > 3 * tank.daily_burn
@@ -169,20 +159,6 @@ test "with fuel and time enough, no tower is at risk after the first day" (seed:
   for index, tower in plan.district.towers {
     if is_roomy(tower.tank) { expect low_days(plan, index).all(day => day == 0) }
   }
-}
-
-// On how many days a tank may be low, and on how many dry, if it's filled on every one.
-fn bad_days_if_filled_daily(tank: Tank) -> (Int, Int) {
-  var least: Int = tank.opening, most: Int = tank.opening, low = 0, dry = 0
-  for _ in 0..=14 {
-    if least - tank.daily_burn <= tank.reserve * liter { low += 1 }
-    if least - tank.daily_burn <= 0 { dry += 1 }
-    poured = (tank.capacity * liter - most) / liter * liter
-    least = max(least + poured - tank.daily_burn, 0)
-    most = max(most - tank.daily_burn, 0) + poured
-  }
-
-  (low, dry)
 }
 
 test "with fuel and time enough, a tank of any size does as well as if it were filled daily" (

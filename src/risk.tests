@@ -1,6 +1,9 @@
 import ./district { District }
 import ./planner { plan_runs }
-import ./samples { district_of, three_towers, tower_row, with_tanker }
+import ./samples {
+  bad_days_if_filled_daily, crowded_district, district_of, small_tanks, three_towers, tower_row,
+  with_tanker, with_time_to_spare,
+}
 
 fn causes_in(district: District) -> List<(Int, List<Cause>)> {
   all(plan_runs(district)).map(risk => (risk.tower, risk.causes))
@@ -51,4 +54,29 @@ test "a lack of time is named if more fuel alone wouldn't help" {
   district = with_tanker(district_of(rows, "depot,A,195\ndepot,B,115"), 500)
   expect causes_in(district).has((0, [:no_time]))
   expect causes_in(District { ..district, stock: 1000 }).has((0, [:no_time, :no_fuel]))
+}
+
+fn either_district(seed: u64, has_small_tanks: Bool) -> District {
+  if has_small_tanks { with_tanker(small_tanks(seed), 100) } else { crowded_district(seed) }
+}
+
+// Only one thing is short here, so that's the reason for any tower that could have done better.
+fn expect_blame(district: District, short: Cause, plentiful: Cause) {
+  for risk in all(plan_runs(district)) {
+    expect not risk.causes.is_empty() and not risk.causes.has(plentiful)
+    (low, dry) = bad_days_if_filled_daily(district.towers[risk.tower].tank)
+    if risk.low_days.size > low or risk.dry_days.size > dry {
+      expect risk.causes.has(short) or risk.causes == [:too_far]
+    }
+  }
+}
+
+test "if only fuel is short, it gets the blame" (seed: u64, has_small_tanks: Bool, stock: u16) {
+  district = with_time_to_spare(either_district(seed, has_small_tanks))
+  expect_blame(District { ..district, stock: stock % 8000 }, short: :no_fuel, plentiful: :no_time)
+}
+
+test "if only time is short, it gets the blame" (seed: u64, has_small_tanks: Bool) {
+  district = District { ..either_district(seed, has_small_tanks), stock: none }
+  expect_blame(district, short: :no_time, plentiful: :no_fuel)
 }

@@ -4,6 +4,7 @@ import time
 import ./district { District, Tanker, TankerLiters }
 import ./roads
 import ./schedule { Route, Schedule, Stop }
+import ./tank { Tank, liter }
 import ./towers
 import ./urgent
 
@@ -130,6 +131,30 @@ pub fn far_relay(seed: u64) -> District {
 
 pub fn with_tanker(district: District, liters: TankerLiters) -> District {
   District { ..district, tanker: Tanker { ..district.tanker, capacity: liters } }
+}
+
+// The same tanks, with a tanker that has time for everything.
+pub fn with_time_to_spare(district: District) -> District {
+  names = district.towers.map(tower => tower.name)
+  District {
+    ..district,
+    roads: roads.read("from,to,minutes\n" + names.map(name => "depot,{name},1\n").join(""), names),
+    tanker: Tanker { ..district.tanker, load_minutes: 1, stop_minutes: 1 },
+  }
+}
+
+// On how many days a tank may be low, and on how many dry, if it's filled on every one.
+pub fn bad_days_if_filled_daily(tank: Tank) -> (Int, Int) {
+  var least: Int = tank.opening, most: Int = tank.opening, low = 0, dry = 0
+  for _ in 0..=14 {
+    if least - tank.daily_burn <= tank.reserve * liter { low += 1 }
+    if least - tank.daily_burn <= 0 { dry += 1 }
+    poured = (tank.capacity * liter - most) / liter * liter
+    least = max(least + poured - tank.daily_burn, 0)
+    most = max(most - tank.daily_burn, 0) + poured
+  }
+
+  (low, dry)
 }
 
 // Each run is a day and its stops.
