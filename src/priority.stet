@@ -20,9 +20,13 @@ fn Need.is_met_late(self, needed: [Int]) -> Bool {
   needed[@due..].any(liters => liters > 0)
 }
 
-// The needs that one more stop or run could meet, at least in part, if every top-up and every stop
-// at a tower of a lower rank were given up, and the tower's own later fuel were brought forward.
-pub fn passed_over(district: District, runs: [Run], tower: Int) -> List<Need> {
+// Whether there's time for one more stop or run that meets a need, at least in part, and fuel for
+// it. That's once every top-up and every stop at a tower of a lower rank is given up, and the
+// tower's own later fuel is brought forward.
+pub data Chance { need: Need, has_time: Bool, has_fuel: Bool }
+
+// One for each day on which the tower has a need, in order.
+pub fn chances(district: District, runs: [Run], tower: Int) -> List<Chance> {
   spec tank = district.towers[tower].tank
   spec liters = needed_each_day(runs, tower)
   claim every day in 0..plan_days {
@@ -30,19 +34,27 @@ pub fn passed_over(district: District, runs: [Run], tower: Int) -> List<Need> {
         and is_plainly_reachable(district, runs, tower, day)
         and (has_rival(district, runs, tower) or comes_after(liters, day))
         and district.roads.is_connected(tower) {
-      not result.is_empty()
+      any chance in result { chance.has_time and chance.has_fuel }
     }
   }
 
   needed = needed_by(runs, tower)
-  var found = List<Need>()
+  is_fuel_free = has_fuel_for(district, runs, tower)
+  var found = List<Chance>()
   for day in 0..plan_days {
     need = need_on(district.towers[tower].tank, needed, tower, day) else continue
-    if not has_time_for(district, runs, tower, day) { continue }
-    if need.is_met_late(needed) or has_fuel_for(district, runs, tower) { found.push(need) }
+    has_time = has_time_for(district, runs, tower, day)
+    found.push(Chance { need, has_time, has_fuel: is_fuel_free or need.is_met_late(needed) })
   }
 
   found
+}
+
+// The needs that there's both time and fuel for.
+pub fn passed_over(district: District, runs: [Run], tower: Int) -> List<Need> {
+  chances(district, runs, tower)
+    .filter(chance => chance.has_time and chance.has_fuel)
+    .map(chance => chance.need)
 }
 
 // The liters that this tower gets on each day, apart from top-ups.

@@ -1,5 +1,6 @@
 // Finds the towers that a plan leaves at risk, and why.
 import ./plan { Plan }
+import ./priority { Chance, chances }
 import ./tank { Level, Tank, plan_days, watched_days }
 
 pub table Cause | text: Str {
@@ -93,41 +94,45 @@ fn causes(plan: Plan, tower: Int, low_days: [Int]) -> List<Cause> {
   round_trip = plan.district.round_trip_minutes(tower) else return [:no_road]
   if round_trip > plan.district.tanker.daylight_minutes() { return [:too_far] }
 
+  tank = plan.district.towers[tower].tank
+  best = mornings_if_filled_daily(tank)
   var found = List<Cause>()
   if low_days.has(0) { found.push(:already_low) }
-  unavoidable = low_days_if_filled_daily(plan.district.towers[tower].tank)
-  if unavoidable.any(day => day > 0) { found.push(:small_tank) }
+  if best[1..].any(morning => tank.is_at_risk(morning)) { found.push(:small_tank) }
 
-  avoidable = low_days.filter(day => not unavoidable.has(day))
-  first = avoidable.first() else return found
-  lacks_fuel = avoidable.has(watched_days - 1) and is_stock_gone_by(plan, tower)
-  is_served_late = plan.deliveries(tower)[first..].any(liters => liters > 0)
-  if is_served_late or not lacks_fuel { found.push(:no_time) }
-  if lacks_fuel { found.push(:no_fuel) }
+  missed = chances(plan.district, plan.runs, tower)
+  if missed.any(chance => not chance.has_fuel) {
+    if is_also_out_of_time(missed) { found.push(:no_time) }
+    found.push(:no_fuel)
+  } else if not missed.is_empty() or is_worse(tank, tank.mornings(plan.deliveries(tower)), best) {
+    found.push(:no_time)
+  }
+
   found
 }
 
-fn low_days_if_filled_daily(tank: Tank) -> List<Int> {
+// Whether a need with fuel went unmet, or the first one without fuel had no time either.
+fn is_also_out_of_time(missed: [Chance]) -> Bool {
+  due = missed[0].need.due
+  missed.any(chance => chance.has_fuel)
+    or not missed.any(chance => chance.need.due == due and chance.has_time)
+}
+
+fn mornings_if_filled_daily(tank: Tank) -> List<Level> {
   var mornings = tank.mornings([])
   for day in 0..plan_days {
     mornings.push(tank.next_morning(mornings[day], tank.room(mornings[day])))
   }
 
-  days_where(mornings, morning => tank.is_at_risk(morning))
+  mornings
 }
 
-// Fuel that went to a lower rank or to a top-up was there for this tower, so it isn't counted as
-// gone.
-fn is_stock_gone_by(plan: Plan, tower: Int) -> Bool {
-  stock = plan.district.stock else return false
-  towers = plan.district.towers
-  var used = 0
-  for run in plan.runs {
-    for visit in run.visits {
-      stop = visit.stop
-      if towers[stop.tower].behind.size >= towers[tower].behind.size { used += stop.needed() }
-    }
+// Whether the tank is low or dry on a day when it needn't be.
+fn is_worse(tank: Tank, mornings: [Level], best: [Level]) -> Bool {
+  for day, morning in mornings {
+    if tank.is_at_risk(morning) and not tank.is_at_risk(best[day]) { return true }
+    if tank.may_run_dry(morning) and not tank.may_run_dry(best[day]) { return true }
   }
 
-  used == stock
+  false
 }

@@ -56,6 +56,10 @@ test "a lack of time is named if more fuel alone wouldn't help" {
   expect causes_in(District { ..district, stock: 1000 }).has((0, [:no_time, :no_fuel]))
 }
 
+test "a small tank that's filled late for lack of time says so" {
+  expect_blame(with_tanker(small_tanks(18), 100), short: :no_time, plentiful: :no_fuel)
+}
+
 fn either_district(seed: u64, has_small_tanks: Bool) -> District {
   if has_small_tanks { with_tanker(small_tanks(seed), 100) } else { crowded_district(seed) }
 }
