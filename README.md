@@ -82,22 +82,24 @@ proved that no plan gets past the check. That the planner always passes it is on
   timing of the outages takes it to its reserve. The list has no other towers and none twice, and it's
   the one that the report is given.
 - Topping up adds no run, and leaves every needed stop in its run, in its order and with its liters.
-- Say that a tower can be reached, holds over two days' fuel above its reserve, and is at risk
-  tomorrow. If a run brings it needed fuel today and leaves room in its tank, that run has nothing
-  for the towers behind it and no top-up. If it has room for half a day's fuel and is within a day's
-  round trip, and today the tanker serves only those towers and top-ups, or nobody, then they get no
-  fuel on any day, and its own needed fuel isn't kept for a later one. The rest of the check on
-  passing over is only tested.
+- Say that a tower can be reached, can hold over two days' fuel above its reserve, and is at risk
+  tomorrow. Then these two hold, and the rest of the check on passing over is only tested.
+  - If a run brings it needed fuel today and leaves room in its tank, that run has no top-up, and
+    nothing for the towers behind it.
+  - Say too that it has room for half a day's fuel and is within a day's round trip, and that today
+    the tanker is idle, or only serves the towers behind it and top-ups. Then the plan has no top-up,
+    no fuel for those towers, and no needed fuel for this one on a later day.
 
 **Only tested,** on examples and on random districts:
 - With enough fuel and time, no tank is low or dry on more days than if it were filled daily. One that
-  holds over three days' fuel above its reserve isn't at risk after the first day.
+  can hold over three days' fuel above its reserve isn't at risk after the first day.
 - A relay is at risk no sooner, and on no more days, than if no lower tower needed anything. But one
   that would run dry even then can, rarely, have other bad days and a few more of them.
+- When only fuel is short, or only time, that's the reason given for a risk.
 - The order of stops within a day, and which towers get top-ups.
 - The quickest drives and which towers are behind which, each against a plain search.
 - Reading the sheets and the options, projecting an old reading, the days that a tank may be dry, the
-  reasons for a risk, the printing and the exit codes.
+  other reasons for a risk, the printing and the exit codes.
 
-The planner looks for short routes, and may miss the shortest. When the tanker's days are nearly full,
-it may leave a tower at risk that a perfect plan would save. A thousand towers take about a second.
+The planner looks for short routes, and may miss the shortest. When even one day is nearly full, it may
+leave a tower at risk that a perfect plan would save. A thousand towers take about a second.
