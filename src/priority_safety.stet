@@ -72,6 +72,7 @@ proof fn top_ups_hide_no_need(plan: Plan, tower: Int, day: Int, has_stop: Bool) 
 
   claim is_short(tank, needed, day, has_stop)
 
+  // Leaving out the top-ups can only lower the tank, which leaves it at risk and with more room.
   prove every run in plan.runs { needed_at(run.visits, tower) <= liters_at(run.visits, tower) }
   less_fuel_is_lower(tank, needed, delivered, day)
 }

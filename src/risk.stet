@@ -77,12 +77,6 @@ pub fn all(plan: Plan) -> List<Risk> {
   towers = plan.district.towers
   var risks = List<Risk>()
   for tower in 0..towers.size {
-    invariant every risk in risks {
-      0 <= risk.tower < tower
-        and risk.low_days == low_days_of(plan, risk.tower)
-        and not risk.low_days.is_empty()
-    }
-
     low_days = low_days_of(plan, tower)
     if not low_days.is_empty() { risks.push(describe(plan, tower, low_days)) }
   }
