@@ -1,13 +1,7 @@
 # Notes
 
 ## Open questions
-- **What makes fuel short?** The spec names no supply. It's taken to be one figure, the depot's stock for the whole two weeks. A restock partway through isn't planned for, so plan again when it comes.
-- **When in the day does the grid fail?** Only the hours are given, so the worst is assumed both ways. The whole outage may come before the tanker, so a delivery only protects the days after it. It may also come after the tanker, so a delivery has to fit on top of the morning's level.
-- **How many tankers are there?** One, which may run on every day of the week, and several times a day.
-- **Who gets the time among equals?** On every day, it's the tower that would run dry first with no delivery at all. So a small tank that wants a run each day can keep an equal from any, even once that one is dry. Choosing afresh each day, by what's left in each tank, would give fewer dry days on the whole, but more in some districts.
 - **What if the plan is made in the afternoon?** The first day still has all of its daylight, so its runs may be timed for hours that have passed. Until there's an option for when the first day's work begins, pass tomorrow as `--start`, and fill in `read_on`.
-- **Should a stop leave room to spare?** It leaves none. If the grid is up for longer than expected, or a reading was taken after that day's outage, the printed liters may not fit.
-- **Is a tank read again after it may have run dry?** It's assumed not, so its level stays uncertain by up to a day's fuel. A tank with under three days' fuel above its reserve can then be at risk to the end of the plan, and get a run every day.
 
 ## Rules that must always hold
 1. Every liter that's loaded is delivered or brought back, and the tanker never loads more than it holds or than the depot has.
@@ -18,9 +12,15 @@
 6. A top-up never takes fuel or time that a tower needs.
 
 ## Other rules that a user would notice
+- The depot has one stock for the whole two weeks. A restock partway through isn't planned for, so plan again when it comes.
+- There's one tanker, which may run on every day of the week, and several times a day.
+- The worst timing of the outages is assumed, both ways. The whole outage may come before the tanker, so a delivery only protects the days after it. It may also come after the tanker, so a delivery has to fit on top of the morning's level.
+- A stop may fill a tank to the brim, and leaves no room to spare.
+- A tank that may have run dry isn't taken to be read again, so its level stays uncertain by up to a day's fuel. A tank with under three days' fuel above its reserve can then be at risk to the end of the plan, and get a run every day.
 - A tank that would end a day exactly at its reserve has reached it.
 - Towers are ranked by how many others are behind them, even in unrelated chains. A rank gets its fuel for the whole plan before a lower one gets any, even if the lower one runs dry first.
 - Towers of one rank share a shortage a day at a time, and the one that would run dry first with no delivery goes first.
+- Among equals, that same tower gets the time on every day. So a small tank that wants a run each day can keep an equal from any, even once that one is dry.
 - A tower at risk takes time, room on board and fuel from any lower rank, even if that only brings it a few liters. If the depot has no more, its own later fuel is brought forward. Its later deliveries are also cut to make room in its tank, unless that holds no more than two days' fuel above its reserve.
 - If a relay can't be saved, such as one with no road, the towers behind it are still served.
 - A tower behind a relay that's at risk is named in the relay's entry. It only has its own entry if its own tank is at risk.

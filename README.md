@@ -57,6 +57,9 @@ own. A road takes as long in both directions, unless the way back has its own ro
   For the same reason, tanks are kept safe through the day after the two weeks.
 - In the table of tanks, "Relays for" counts all the towers behind one, "End" is its level after the
   two weeks, and "Low if left" is the day that it would reach its reserve with no delivery.
+- A stop may fill a tank to the brim, so the printed liters may not fit if there were fewer outage
+  hours than expected, or if a reading was taken after that day's outage. The driver then stops at a
+  full tank and brings the rest back.
 - Outage hours are estimates, so plan again whenever you have new readings.
 
 ## What's proved, checked and tested
