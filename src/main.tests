@@ -1,6 +1,6 @@
 // These tests run the real main on a simulated machine, where today is Monday 2027-03-01.
 import tasks
-import server/scenarios { CommandResult, run_command, write_file }
+import server/scenarios { CommandResult, move_clock, run_command, write_file }
 
 const towers_sheet = """
   name,capacity,reserve,reading,read_on,burn_per_hour,outage_hours,relays_for
@@ -96,6 +96,54 @@ test "a top-up adds no more driving than is allowed" with scenarios {
     write_file("towers.csv", towers_sheet.replace("420,,5", "420,,1"))
     expect run("--tanker 2000 --nearby-minutes 30").stdout.contains("09:15  Kwali")
     expect not run("--tanker 2000 --nearby-minutes 29").stdout.contains("09:15  Kwali")
+  })
+}
+
+const thursday = time.Date { year: 2027, month: 1, day: 7 }
+
+// Sets the clock to this long after Thursday's midnight in Nigeria, which is 23:00 UTC.
+fn set_clock(since_midnight: Duration) {
+  move_clock(thursday.start_of_day() - 1h + since_midnight - Clock.now())
+}
+
+// Kuje is at risk tomorrow unless it gets fuel today, and its round trip takes three hours.
+fn with_low_tower(scene: fn()) {
+  with_sheets(() => {
+    write_file("towers.csv", towers_sheet.lines()[0] + "\nKuje,1000,100,190,,5,10,\n")
+    write_file("roads.csv", "from,to,minutes\ndepot,Kuje,60\n")
+    scene()
+  })
+}
+
+fn too_late_for_kuje(ready: Str) -> CommandResult {
+  stdout = """
+    RUNS from Thu 7 Jan 2027 at {ready} to Wed 20 Jan
+
+    Run  Day        Time   Place  Liters
+      1  Fri 8 Jan  07:00  depot   1,000  loaded
+                    08:30  Kuje      860  661 needed + 199 top-up
+                    10:00  depot     140  returned
+
+    Loaded 1,000 L = delivered 860 L + returned 140 L.
+
+    TANKS, in liters
+
+    Tower  Relays for  Burn/day  Reserve  Start  Delivered  End  Low if left
+    Kuje            0        50      100    190        860  350  Fri 8 Jan
+
+    AT RISK through Thu 21 Jan
+
+    Kuje may be at or below its reserve: Fri 8 Jan.
+      The tanker has no time for it before then.
+
+    """
+  CommandResult { exit_code: 1, stdout }
+}
+
+test "a plan that's made in the evening doesn't count on that morning's run" with scenarios {
+  with_low_tower(() => {
+    set_clock(19h + 45m + 30s)
+    expect run("--tanker 1000") == too_late_for_kuje("19:45")
   })
 }
 
