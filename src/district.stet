@@ -14,6 +14,7 @@ pub data Tanker {
   capacity: TankerLiters,
   first_minute: MinuteOfDay,
   last_minute: MinuteOfDay,
+  ready_minute: MinuteOfDay = 0,  // the earliest that loading can begin on the first day
   load_minutes: JobMinutes,       // at the depot, before each run
   stop_minutes: JobMinutes,       // at each tower
   nearby_minutes: DetourMinutes,  // the most driving that a top-up may add

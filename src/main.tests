@@ -101,9 +101,10 @@ test "a top-up adds no more driving than is allowed" with scenarios {
 
 const thursday = time.Date { year: 2027, month: 1, day: 7 }
 
-// Sets the clock to this long after Thursday's midnight in Nigeria, which is 23:00 UTC.
+// Sets the clock to this long after Thursday's midnight in Nigeria, which is 23:00 UTC. It aims
+// for the middle of the second, because move_clock rounds down.
 fn set_clock(since_midnight: Duration) {
-  move_clock(thursday.start_of_day() - 1h + since_midnight - Clock.now())
+  move_clock(thursday.start_of_day() - 1h + since_midnight + 500ms - Clock.now())
 }
 
 // Kuje is at risk tomorrow unless it gets fuel today, and its round trip takes three hours.
@@ -144,6 +145,27 @@ test "a plan that's made in the evening doesn't count on that morning's run" wit
   with_low_tower(() => {
     set_clock(19h + 45m + 30s)
     expect run("--tanker 1000") == too_late_for_kuje("19:45")
+  })
+}
+
+type Second = Int where 0 <= it < 60
+
+test "whenever a plan is made, its first run is the first that can still be made" (
+  minute: MinuteOfDay,
+  second: Second,
+) with scenarios {
+  with_low_tower(() => {
+    set_clock(1m * minute + 1s * second)
+    result = run("--tanker 1000")
+    now = report.clock(minute)
+    if now > "15:00" {
+      expect result == too_late_for_kuje(now)
+    } else {
+      (shown, starts) = if now > "07:00" { (" at {now}", now) } else { ("", "07:00") }
+      expect result.exit_code == 0
+      expect result.stdout.starts_with("RUNS from Thu 7 Jan 2027{shown} to Wed 20 Jan\n")
+      expect result.stdout.contains("1  Thu 7 Jan  {starts}  depot")
+    }
   })
 }
 

@@ -31,6 +31,8 @@ pub type Plan { pub readonly district: District, pub readonly runs: List<Run> }
     0 <= run.day < plan_days
       and @district.tanker.first_minute <= run.starts < run.ends <= @district.tanker.last_minute
   }
+  // No run starts before the tanker is ready.
+  claim every run in @runs { run.day > 0 or run.starts >= @district.tanker.ready_minute }
   // The tanker is back before it starts its next run.
   claim every at in 1..@runs.size {
     @runs[at - 1].day < @runs[at].day
