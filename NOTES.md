@@ -1,14 +1,14 @@
 # Notes
 
 ## Open questions
-- **What if the plan is made in the afternoon?** The first day still has all of its daylight, so its runs may be timed for hours that have passed. Until there's an option for when the first day's work begins, pass tomorrow as `--start`, and fill in `read_on`.
+None.
 
 ## Rules that must always hold
 1. Every liter that's loaded is delivered or brought back, and the tanker never loads more than it holds or than the depot has.
 2. No tank is overfilled.
-3. Every run starts and finishes within the daylight hours, and the tanker is never on two runs at once.
-4. When fuel or time is short, a tower that others depend on is protected before the towers behind it.
-5. A tower that may reach its reserve is always listed as at risk.
+3. No run starts before the tanker is ready, every run starts and finishes within the daylight hours, and the tanker is never on two runs at once.
+4. When fuel or time is short, a tower that others depend on is protected before the towers behind it. That includes what's left of the first day.
+5. A tower that may reach its reserve is always listed as at risk, even if that only comes of a late start.
 6. A top-up never takes fuel or time that a tower needs.
 
 ## Other rules that a user would notice

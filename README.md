@@ -30,6 +30,13 @@ Add `--stock 2000` to see a shortage, in which the relays are protected and four
 | `--stop-minutes N` | the time at each tower | 30 |
 | `--nearby-minutes N` | the most driving that a top-up may add | 30 |
 
+Without `--start`, the plan begins at the present time in Nigeria. With it, the first day has all of
+its daylight, even if it's today.
+
+If the tanker is ready after daylight has begun, the first line says so, as in `RUNS from Thu 7 Jan
+2027 at 15:00 to Wed 20 Jan`. The first day then has only the runs that fit in what's left of it, which
+may be none. The plan covers the same days, and the tanks still burn for the whole of the first.
+
 The exit code is 0 if every tower is safe, 1 if any is at risk, 2 for a mistake in the input, and 3 if
 the plan couldn't be written.
 

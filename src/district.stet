@@ -14,7 +14,7 @@ pub data Tanker {
   capacity: TankerLiters,
   first_minute: MinuteOfDay,
   last_minute: MinuteOfDay,
-  ready_minute: MinuteOfDay = 0,  // the earliest that loading can begin on the first day
+  ready_minute: MinuteOfDay,      // the earliest that loading can begin on the first day
   load_minutes: JobMinutes,       // at the depot, before each run
   stop_minutes: JobMinutes,       // at each tower
   nearby_minutes: DetourMinutes,  // the most driving that a top-up may add
@@ -33,6 +33,18 @@ pub data District { towers: List<Tower>, roads: Roads, tanker: Tanker, stock: Li
 pub fn District.rank(self, tower: Int) -> Int { @towers[tower].behind.size }
 
 pub fn Tanker.daylight_minutes(self) -> Int { @last_minute - @first_minute }
+
+// Whether some of the first day's daylight is gone before the tanker is ready.
+pub fn Tanker.starts_late(self) -> Bool { @ready_minute > @first_minute }
+
+pub fn Tanker.first_minute_on(self, day: Int) -> Int {
+  if day == 0 and @starts_late() { @ready_minute } else { @first_minute }
+}
+
+// A day has none if the tanker is only ready after dark.
+pub fn Tanker.working_minutes(self, day: Int) -> Int {
+  max(@last_minute - @first_minute_on(day), 0)
+}
 
 // How long a run to just this tower takes, or none if no road leads there.
 pub fn District.round_trip_minutes(self, tower: Int) -> Int? {

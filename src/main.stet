@@ -55,15 +55,21 @@ Daylight is FromText {
 fn read_minute(text: Str) -> MinuteOfDay? {
   clock = try time.TimeOfDay.parse(text)
   if clock.second > 0 or clock.ms > 0 { return none }
-  Int(clock.hour) * 60 + clock.minute
+  minute_of(clock)
 }
+
+fn minute_of(clock: time.TimeOfDay) -> MinuteOfDay { Int(clock.hour) * 60 + clock.minute }
 
 data BadSheet { file: Text, mistake: Mistake }
 
-// Nigeria is an hour ahead of UTC all year.
-fn today() -> time.Date { time.date(Clock.now() + 1h) }
+// Nigeria is an hour ahead of UTC all year. The clock is read once, so that the date and the time
+// can't be from either side of midnight.
+fn now_in_nigeria() -> (time.Date, MinuteOfDay) {
+  now = Clock.now() + 1h
+  (time.date(now), minute_of(time.time_of_day(now)))
+}
 
-fn read_district(options: Options, start: time.Date) -> District {
+fn read_district(options: Options, start: time.Date, ready_minute: MinuteOfDay) -> District {
   all = towers.read(io.read_text(options.towers.path()), start) catch Mistake(mistake) {
     fail BadSheet { file: "{options.towers}", mistake }
   }
@@ -77,6 +83,7 @@ fn read_district(options: Options, start: time.Date) -> District {
     capacity: options.tanker,
     first_minute: options.daylight.first,
     last_minute: options.daylight.last,
+    ready_minute,
     load_minutes: options.load_minutes,
     stop_minutes: options.stop_minutes,
     nearby_minutes: options.nearby_minutes,
@@ -94,8 +101,8 @@ fn main() -> u8 {
   claim before report.text(shown, listed, _) { listed == risk.all(shown) }
 
   options = cli.read<Options>("diesel-runs") catch e { return cli.report(e) }
-  start = options.start else today()
-  district = read_district(options, start) catch e {
+  (start, ready_minute) = if options.start is some(day) { (day, 0) } else { now_in_nigeria() }
+  district = read_district(options, start, ready_minute) catch e {
     return report_error(2, match e {
       BadSheet(bad) => "{bad.file}, line {bad.mistake.line}: {bad.mistake.message}"
       io.Error(unread) => "{unread.unquoted()}"

@@ -1,4 +1,5 @@
-// These tests run the real main on a simulated machine, where today is Monday 2027-03-01.
+// These tests run the real main on a simulated machine, where it's 10:00 on Monday 2027-03-01 in
+// Nigeria.
 import tasks
 import server/scenarios { CommandResult, move_clock, run_command, write_file }
 
@@ -76,7 +77,7 @@ test "the towers at risk are listed, relays first, and the exit code is 1" with 
 test "the plan starts today, and follows the options for times" with scenarios {
   with_sheets(() => {
     printed = run("--tanker 2000 --daylight 06:15-17:00 --load-minutes 5 --stop-minutes 7").stdout
-    expect printed.starts_with("RUNS from Mon 1 Mar 2027 to Sun 14 Mar\n")
+    expect printed.starts_with("RUNS from Mon 1 Mar 2027 at 10:00 to Sun 14 Mar\n")
     expect printed.contains("06:15  depot") and printed.contains("07:20  Kuje")
   })
 }
@@ -169,13 +170,22 @@ test "whenever a plan is made, its first run is the first that can still be made
   })
 }
 
+test "a start that's given has all of its daylight, even if it's today" with scenarios {
+  with_low_tower(() => {
+    set_clock(19h)
+    result = run("--tanker 1000 --start 2027-01-07")
+    expect result.exit_code == 0 and result.stdout.contains("1  Thu 7 Jan  07:00  depot")
+    expect result.stdout.starts_with("RUNS from Thu 7 Jan 2027 to Wed 20 Jan\n")
+  })
+}
+
 test "the day changes at midnight in Nigeria" {
   _ = tasks.sleep(
     time.Date { year: 2027, month: 3, day: 1 }.start_of_day() + 23h - Clock.now() - 1s
   )
-  expect today().day == 1
+  expect now_in_nigeria() == (time.Date { year: 2027, month: 3, day: 1 }, 23 * 60 + 59)
   _ = tasks.sleep(1s)
-  expect today().day == 2
+  expect now_in_nigeria() == (time.Date { year: 2027, month: 3, day: 2 }, 0)
 }
 
 test "a mistake in a sheet is reported with its file and line" with scenarios {

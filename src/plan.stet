@@ -46,6 +46,7 @@ pub type BrokenRule =
   | out_of_stock
   | overfilled
   | after_dark
+  | before_ready
   | overlapping_runs
   | passed_over
 
@@ -75,6 +76,7 @@ fn checked(district: District, take runs: List<Run>) -> Plan {
     is_in_daylight = 0 <= run.day < plan_days
       and tanker.first_minute <= run.starts < run.ends <= tanker.last_minute
     if not is_in_daylight { fail BrokenRule.after_dark }
+    if run.day == 0 and run.starts < tanker.ready_minute { fail BrokenRule.before_ready }
   }
 
   for at in 1..runs.size {

@@ -1,4 +1,4 @@
-import ./samples { three_towers }
+import ./samples { ready_at, schedule_with, three_towers }
 import ./schedule { Route, Stop }
 
 fn schedule_of(routes: [[(Int, Int)]]) -> Schedule {
@@ -43,6 +43,13 @@ test "a timetable that breaks a rule is refused" {
     runs[0],
     Run { ..runs[1], starts: runs[0].ends - 1 },
   ]) fails :overlapping_runs
+}
+
+test "a run that starts before the tanker is ready is refused" {
+  district = three_towers(600, 1000, 1000)
+  runs = runs_of(district, schedule_with([(0, [Stop { tower: 0, liters: 400 }])]))
+  expect checked(ready_at(district, 7 * 60), runs).runs == runs
+  expect checked(ready_at(district, 7 * 60 + 1), runs) fails :before_ready
 }
 
 test "a plan that leaves a tower at risk, when it could be served, is refused" {

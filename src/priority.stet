@@ -185,6 +185,6 @@ fn has_time_for(district: District, runs: [Run], tower: Int, day: Int) -> Bool {
     if not rest.towers.is_empty() { left.push(rest) }
   }
 
-  free_minutes = district.tanker.daylight_minutes() - left.sum(rest => rest.minutes(district))
+  free_minutes = district.tanker.working_minutes(day) - left.sum(rest => rest.minutes(district))
   round_trip <= free_minutes or left.any(rest => rest.can_serve(district, tower, free_minutes))
 }

@@ -2,7 +2,7 @@
 import ./plan { Plan }
 import ./priority { passed_over }
 import ./priority_terms {
-  comes_after, fits_in_daylight, has_rival, is_all_rivals, is_plainly_reachable, is_rival, is_short,
+  comes_after, fits_in_day, has_rival, is_all_rivals, is_plainly_reachable, is_rival, is_short,
   least_on, most_on, needed_at, needed_each_day, shares_load,
 }
 import ./tank { Tank, plan_days }
@@ -46,7 +46,7 @@ pub proof fn short_relay_yields_no_day(plan: Plan, relay: Int, day: Int) {
 
   require 0 <= relay < district.towers.size,
     district.roads.is_connected(relay),
-    fits_in_daylight(district, relay)
+    fits_in_day(district, relay, day)
   require every run in plan.runs {
     if run.day == day { is_all_rivals(district, run, relay) }
   }

@@ -41,14 +41,16 @@ pub spec fn shares_load(district: District, run: Run, relay: Int) -> Bool {
 // stops.
 pub spec fn is_plainly_reachable(district: District, runs: [Run], relay: Int, day: Int) -> Bool {
   (any run in runs { run.day == day and shares_load(district, run, relay) })
-    or (fits_in_daylight(district, relay) and every run in runs {
+    or (fits_in_day(district, relay, day) and every run in runs {
       if run.day == day { is_all_rivals(district, run, relay) }
     })
 }
 
-pub spec fn fits_in_daylight(district: District, tower: Int) -> Bool {
+// Whether a round trip fits in the daylight that's left on this day once the tanker is ready.
+pub spec fn fits_in_day(district: District, tower: Int, day: Int) -> Bool {
   tanker = district.tanker
-  spare = tanker.last_minute - tanker.first_minute - tanker.load_minutes - tanker.stop_minutes
+  begins = max(tanker.first_minute, if day == 0 { tanker.ready_minute } else { 0 })
+  spare = tanker.last_minute - begins - tanker.load_minutes - tanker.stop_minutes
   any there: Int {
     any back: Int {
       district.roads.takes(:depot, :tower(tower), there)

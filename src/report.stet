@@ -110,8 +110,10 @@ fn risk_entry(plan: Plan, risk: Risk, start: time.Date) -> Text {
 }
 
 pub fn text(plan: Plan, risks: [Risk], start: time.Date) -> Text {
+  tanker = plan.district.tanker
+  ready = if tanker.starts_late() { " at {clock(tanker.ready_minute)}" } else { "" }
   var sections: List<Text> = [
-    "RUNS from {day_name(start, 0)} {start.year} to {day_name(start, plan_days - 1)}\n",
+    "RUNS from {day_name(start, 0)} {start.year}{ready} to {day_name(start, plan_days - 1)}\n",
     if plan.runs.is_empty() { "None.\n" } else { runs_table(plan, start) },
     fuel_totals(plan),
     "TANKS, in liters\n",

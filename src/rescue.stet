@@ -12,7 +12,7 @@ pub fn rescue_first(edit schedule: Schedule, district: District) {
       route => waiting.find_where(tower => route.visits(tower)) else waiting.size
     )
     for index in 0..schedule.days[day].size {
-      free_minutes = district.tanker.daylight_minutes() - schedule.minutes_on(district, day)
+      free_minutes = district.tanker.working_minutes(day) - schedule.minutes_on(district, day)
       edit route = schedule.days[day][index]
       route = reordered(route, district, waiting, free_minutes)
     }

@@ -1,7 +1,7 @@
 // Small districts for the tests of several modules.
 import random
 import time
-import ./district { District, Tanker, TankerLiters }
+import ./district { District, MinuteOfDay, Tanker, TankerLiters }
 import ./roads
 import ./schedule { Route, Schedule, Stop }
 import ./tank { Tank, liter }
@@ -13,6 +13,7 @@ pub const tanker = Tanker {
   capacity: 2000,
   first_minute: 7 * 60,
   last_minute: 18 * 60,
+  ready_minute: 0,
   load_minutes: 30,
   stop_minutes: 20,
   nearby_minutes: 30,
@@ -131,6 +132,10 @@ pub fn far_relay(seed: u64) -> District {
 
 pub fn with_tanker(district: District, liters: TankerLiters) -> District {
   District { ..district, tanker: Tanker { ..district.tanker, capacity: liters } }
+}
+
+pub fn ready_at(district: District, minute: MinuteOfDay) -> District {
+  District { ..district, tanker: Tanker { ..district.tanker, ready_minute: minute } }
 }
 
 // The same tanks, with a tanker that has time for everything.

@@ -114,7 +114,7 @@ pub fn Schedule.slots(self, district: District, day: Int, tower: Int) -> List<Sl
   }
 
   slots.push(Slot { day, place: :new_route, minutes: round_trip, spare: district.tanker.capacity })
-  free_minutes = district.tanker.daylight_minutes() - @minutes_on(district, day)
+  free_minutes = district.tanker.working_minutes(day) - @minutes_on(district, day)
   slots.retain(slot => slot.spare > 0 and slot.minutes <= free_minutes)
   slots
 }

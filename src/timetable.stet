@@ -85,7 +85,7 @@ pub fn runs_of(district: District, schedule: Schedule) -> List<Run> {
 
   var runs = List<Run>(), used = 0
   for day, routes in schedule.days {
-    var starts: Int = district.tanker.first_minute
+    var starts = district.tanker.first_minute_on(day)
     for route in routes {
       full = district.tanker.capacity
       loaded = if district.stock is some(stock) { min(full, stock - used) } else { full }

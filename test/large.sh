@@ -19,7 +19,8 @@ awk 'BEGIN {
 }' > roads.csv
 
 code=0
-timeout 50 "$PROGRAM" towers.csv roads.csv --tanker 5000 --stock 60000 > plan || code=$?
+timeout 50 "$PROGRAM" towers.csv roads.csv --tanker 5000 --stock 60000 --start 2027-01-07 \
+  > plan || code=$?
 [ "$code" = 1 ] || { echo "expected exit code 1, but got $code"; exit 1; }
 
 tr -d , < plan | awk '
