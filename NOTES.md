@@ -17,6 +17,7 @@ None.
 - The worst timing of the outages is assumed, both ways. The whole outage may come before the tanker, so a delivery only protects the days after it. It may also come after the tanker, so a delivery has to fit on top of the morning's level.
 - A stop may fill a tank to the brim, and leaves no room to spare.
 - A tank that may have run dry isn't taken to be read again, so its level stays uncertain by up to a day's fuel. A tank with under three days' fuel above its reserve can then be at risk to the end of the plan, and get a run every day.
+- A time that's given with `--ready` is taken as it is, even if it has passed.
 - A tank that would end a day exactly at its reserve has reached it.
 - Towers are ranked by how many others are behind them, even in unrelated chains. A rank gets its fuel for the whole plan before a lower one gets any, even if the lower one runs dry first.
 - Towers of one rank share a shortage a day at a time, and the one that would run dry first with no delivery goes first.

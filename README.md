@@ -25,13 +25,14 @@ Add `--stock 2000` to see a shortage, in which the relays are protected and four
 | `--tanker LITERS` | what the tanker holds | required |
 | `--stock LITERS` | what the depot has for the two weeks | no limit |
 | `--start YYYY-MM-DD` | the first day | today in Nigeria |
+| `--ready HH:MM` | the earliest that loading can begin on the first day | see below |
 | `--daylight HH:MM-HH:MM` | when the tanker may work, including loading | 07:00-18:00 |
 | `--load-minutes N` | the time to load before each run | 30 |
 | `--stop-minutes N` | the time at each tower | 30 |
 | `--nearby-minutes N` | the most driving that a top-up may add | 30 |
 
-Without `--start`, the plan begins at the present time in Nigeria. With it, the first day has all of
-its daylight, even if it's today.
+With neither `--start` nor `--ready`, the tanker is ready at the present time in Nigeria. With `--start`
+alone, the first day has all of its daylight, even if it's today.
 
 If the tanker is ready after daylight has begun, the first line says so, as in `RUNS from Thu 7 Jan
 2027 at 15:00 to Wed 20 Jan`. The first day then has only the runs that fit in what's left of it, which

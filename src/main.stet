@@ -19,6 +19,7 @@ data Options {
   tanker: TankerLiters,  // what the tanker holds
   stock: Liters?,  // what the depot has for the two weeks, if it's limited
   start: Start?,  // the first day, if it isn't today in Nigeria
+  ready: Ready?,  // when loading can begin on the first day; with no --start, it's now
   daylight: Daylight = Daylight { first: 7 * 60, last: 18 * 60 },  // when the tanker may work
   load_minutes: JobMinutes = 30,  // the time to load before each run
   stop_minutes: JobMinutes = 30,  // the time at each tower
@@ -31,10 +32,23 @@ Options is cli.Cli {
   tanker as "--tanker LITERS"
   stock as "--stock LITERS"
   start as "--start YYYY-MM-DD"
+  ready as "--ready HH:MM"
   daylight as "--daylight HH:MM-HH:MM"
 }
 
 type Start = time.Date where it.plus_days(watched_days) is not none, "is too far in the future"
+
+data Ready { minute: MinuteOfDay }
+
+Ready is Shown {
+  fn text(self) -> Text { report.clock(@minute) }
+}
+
+Ready is FromText {
+  misfit = "must be a time, such as 15:00"
+
+  fn read(text: Str) -> Ready? { Ready { minute: try read_minute(text) } }
+}
 
 data Daylight { first: MinuteOfDay, last: MinuteOfDay }
 
@@ -101,7 +115,8 @@ fn main() -> u8 {
   claim before report.text(shown, listed, _) { listed == risk.all(shown) }
 
   options = cli.read<Options>("diesel-runs") catch e { return cli.report(e) }
-  (start, ready_minute) = if options.start is some(day) { (day, 0) } else { now_in_nigeria() }
+  (start, earliest) = if options.start is some(day) { (day, 0) } else { now_in_nigeria() }
+  ready_minute = options.ready?.minute else earliest
   district = read_district(options, start, ready_minute) catch e {
     return report_error(2, match e {
       BadSheet(bad) => "{bad.file}, line {bad.mistake.line}: {bad.mistake.message}"

@@ -179,6 +179,82 @@ test "a start that's given has all of its daylight, even if it's today" with sce
   })
 }
 
+fn in_time_for_kuje(shown: Str, starts: Str, arrives: Str, ends: Str) -> CommandResult {
+  stdout = """
+    RUNS from Thu 7 Jan 2027{shown} to Wed 20 Jan
+
+    Run  Day        Time   Place  Liters
+      1  Thu 7 Jan  {starts}  depot   1,000  loaded
+                    {arrives}  Kuje      810  661 needed + 149 top-up
+                    {ends}  depot     190  returned
+
+    Loaded 1,000 L = delivered 810 L + returned 190 L.
+
+    TANKS, in liters
+
+    Tower  Relays for  Burn/day  Reserve  Start  Delivered  End  Low if left
+    Kuje            0        50      100    190        810  300  Fri 8 Jan
+
+    AT RISK through Thu 21 Jan
+
+    None.
+
+    """
+  CommandResult { stdout }
+}
+
+test "the first day begins at the later of the ready time and daylight" with scenarios {
+  // The first day is today either way, and the present time no longer counts.
+  options = "--tanker 1000{each("", " --start 2027-01-07")} --ready"
+  with_low_tower(() => {
+    set_clock(16h)
+    expect run("{options} 05:00") == in_time_for_kuje("", "07:00", "08:30", "10:00")
+    expect run("{options} 07:00") == in_time_for_kuje("", "07:00", "08:30", "10:00")
+    expect run("{options} 07:01") == in_time_for_kuje(" at 07:01", "07:01", "08:31", "10:01")
+    expect run("{options} 15:00") == in_time_for_kuje(" at 15:00", "15:00", "16:30", "18:00")
+    expect run("{options} 15:01") == too_late_for_kuje("15:01")
+    expect run("{options} 19:45") == too_late_for_kuje("19:45")
+    expect run("{options} 08:00 --daylight 09:00-18:00")
+      == in_time_for_kuje("", "09:00", "10:30", "12:00")
+  })
+}
+
+test "what's left of the first day goes to a relay, and the other tower is listed" with scenarios {
+  stdout = """
+    RUNS from Thu 7 Jan 2027 at 13:00 to Wed 20 Jan
+
+    Run  Day        Time   Place  Liters
+      1  Thu 7 Jan  13:00  depot   1,000  loaded
+                    15:00  Kwali     810  661 needed + 149 top-up
+                    17:00  depot     190  returned
+
+      2  Fri 8 Jan  07:00  depot   1,000  loaded
+                    09:00  Abaji     890  691 needed + 199 top-up
+                    11:00  depot     110  returned
+
+    Loaded 2,000 L = delivered 1,700 L + returned 300 L.
+
+    TANKS, in liters
+
+    Tower  Relays for  Burn/day  Reserve  Start  Delivered  End  Low if left
+    Abaji           0        50      100    160        890  350  Fri 8 Jan
+    Kwali           1        50      100    190        810  300  Fri 8 Jan
+
+    AT RISK through Thu 21 Jan
+
+    Abaji may be at or below its reserve: Fri 8 Jan.
+      The tanker has no time for it before then.
+
+    """
+  with_sheets(() => {
+    rows = "\nAbaji,1000,100,160,,5,10,\nKwali,1000,100,190,,5,10,Abaji\n"
+    write_file("towers.csv", towers_sheet.lines()[0] + rows)
+    write_file("roads.csv", "from,to,minutes\ndepot,Abaji,90\ndepot,Kwali,90\n")
+    expect run("--tanker 1000 --start 2027-01-07 --ready 13:00")
+      == CommandResult { exit_code: 1, stdout }
+  })
+}
+
 test "the day changes at midnight in Nigeria" {
   _ = tasks.sleep(
     time.Date { year: 2027, month: 3, day: 1 }.start_of_day() + 23h - Clock.now() - 1s
@@ -206,6 +282,13 @@ test "an option that makes no sense is refused" with scenarios {
     "--daylight 18:00-07:00",
     "--daylight 07:00",
     "--daylight 07:00:30-18:00",
+    "--ready 25:00",
+    "--ready 24:00",
+    "--ready 15:60",
+    "--ready 15:00:30",
+    "--ready 15",
+    "--ready 3pm",
+    "--ready=",
     "--stock=-1",
     "--start 9999-12-31",
     "--stop-minutes 0",
