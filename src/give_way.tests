@@ -1,5 +1,8 @@
+import ./district { MinuteOfDay }
 import ./plan { Plan }
-import ./samples { crowded_district, district_of, relays_last, schedule_with, stop, tower_row }
+import ./samples {
+  crowded_district, district_of, ready_at, relays_last, schedule_with, stop, tower_row,
+}
 
 fn first_need(schedule: Schedule, district: District) -> Need? {
   first_passed_over(schedule, district, List.filled_by(district.towers.size, tower => tower))
@@ -47,8 +50,9 @@ test "with no other fuel to be had, a tower's last delivery is brought forward" 
 
 test "a schedule that puts relays last is mended, at no cost to an equal or higher rank" (
   seed: u64,
+  ready: MinuteOfDay,
 ) {
-  district = crowded_district(seed)
+  district = ready_at(crowded_district(seed), ready)
   var schedule = relays_last(district)
   while first_need(schedule, district) is some(need) {
     before = schedule

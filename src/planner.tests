@@ -1,9 +1,9 @@
 import random
-import ./district { Tanker }
+import ./district { MinuteOfDay, Tanker }
 import ./risk
 import ./roads { Site }
 import ./samples {
-  bad_days_if_filled_daily, crowded_district, district_of, far_relay, random_district,
+  bad_days_if_filled_daily, crowded_district, district_of, far_relay, random_district, ready_at,
   schedule_with, small_tanks, stop, tower_row, with_tanker, with_time_to_spare,
 }
 import ./tank { Tank, liter }
@@ -93,16 +93,17 @@ test "a tower's share of short fuel comes in time, if the tanker has time" {
   expect not low_days(plan_runs(District { ..district, tanker, stock: 1700 }), 2).has(1)
 }
 
-fn any_district(seed: u64, is_crowded: Bool) -> District {
-  if is_crowded { crowded_district(seed) } else { random_district(seed) }
+fn any_district(seed: u64, is_crowded: Bool, ready: MinuteOfDay) -> District {
+  ready_at(if is_crowded { crowded_district(seed) } else { random_district(seed) }, ready)
 }
 
 test "a driver who follows the plan has the time and the fuel for it" (
   seed: u64,
   is_crowded: Bool,
+  ready: MinuteOfDay,
 ) {
-  district = any_district(seed, is_crowded)
-  var depot = district.stock else 1_000_000_000, back_at = (0, 0)
+  district = any_district(seed, is_crowded, ready)
+  var depot = district.stock else 1_000_000_000, back_at = (0, Int(ready))
   for run in plan_runs(district).runs {
     expect (run.day, run.starts) >= back_at and run.starts >= 7 * 60 and run.day < 14
     expect run.loaded <= depot and run.loaded <= district.tanker.capacity
@@ -125,8 +126,9 @@ test "a driver who follows the plan has the time and the fuel for it" (
 test "whenever the grid fails, no tank spills, or is low on a day that isn't listed" (
   seed: u64,
   is_crowded: Bool,
+  ready: MinuteOfDay,
 ) {
-  plan = plan_runs(any_district(seed, is_crowded))
+  plan = plan_runs(any_district(seed, is_crowded, ready))
   var rng = random.new(seed)
   for index, tower in plan.district.towers {
     listed = low_days(plan, index)
@@ -203,8 +205,9 @@ fn plan_alone(district: District, relay: Int) -> Plan {
 test "a relay does as well as it would if no lower tower needed anything" (
   seed: u64,
   is_crowded: Bool,
+  ready: MinuteOfDay,
 ) {
-  district = any_district(seed, is_crowded)
+  district = any_district(seed, is_crowded, ready)
   plan = plan_runs(district)
   for index, relay in district.towers {
     if relay.behind.is_empty() or low_days(plan, index).is_empty() { continue }
@@ -227,6 +230,18 @@ test "lower towers cost a relay nothing, even where each day has time for one ru
       expect low_days(plan, relay).size <= low_days(alone, relay).size
     }
   }
+}
+
+test "a relay that what's left of the first day could save for tomorrow is saved" (
+  seed: u64,
+  ready: MinuteOfDay,
+) {
+  district = District { ..ready_at(far_relay(seed), ready), stock: none }
+  round_trip = district.round_trip_minutes(0) else panic("every tower has a road")
+  fits = max(ready, 7 * 60) + round_trip <= 18 * 60
+  tank = district.towers[0].tank
+  is_needed = tank.opening - 2 * tank.daily_burn <= tank.reserve * liter
+  expect low_days(plan_runs(district), 0).has(1) == (is_needed and not fits)
 }
 
 test "the time that the last shortening saves is offered to the towers in need" {

@@ -1,5 +1,6 @@
+import ./district { MinuteOfDay }
 import ./samples {
-  crowded_district, district_of, relays_last, schedule_with, stop, tower_row, with_tanker,
+  crowded_district, district_of, ready_at, relays_last, schedule_with, stop, tower_row, with_tanker,
 }
 import ./timetable { runs_of }
 
@@ -24,6 +25,14 @@ test "a tower may lose its day to a relay or to its own rank, but not to a tower
   expect days(far_apart("B"), runs) == [0]
   expect days(far_apart(""), runs) == []
   expect days(far_apart("", "A"), runs) == []
+}
+
+test "a relay is owed what's left of the first day, if its round trip fits" {
+  rows = [tower_row("A", 160, "B"), tower_row("B", 160)]
+  district = district_of(rows, "depot,A,65\ndepot,B,50")
+  runs: List<(Int, List<Stop>)> = [(0, [stop(1, 700)]), (1, [stop(0, 700)])]
+  expect days(ready_at(district, 15 * 60), runs) == [0]
+  expect days(ready_at(district, 15 * 60 + 1), runs) == []
 }
 
 test "a late delivery that fills the tank is no excuse" {
@@ -95,8 +104,11 @@ test "a tank that's too small to be safe keeps the room for its later deliveries
   expect owed(450, 450, [0, 1000]) == 0
 }
 
-test "time and fuel are found exactly where the planner would find them" (seed: u64) {
-  district = crowded_district(seed)
+test "time and fuel are found exactly where the planner would find them" (
+  seed: u64,
+  ready: MinuteOfDay,
+) {
+  district = ready_at(crowded_district(seed), ready)
   schedule = relays_last(district)
   runs = runs_of(district, schedule)
   for tower, relay in district.towers {

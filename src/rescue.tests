@@ -1,6 +1,6 @@
 import ./district { Tanker }
 import ./planner { plan_runs }
-import ./samples { district_of, three_towers, tower_row }
+import ./samples { district_of, ready_at, three_towers, tower_row }
 import ./schedule { Stop }
 
 fn rescued_order(district: District, routes: [[Int]]) -> List<List<Int>> {
@@ -27,6 +27,7 @@ test "the emptiest tower comes first, as far as daylight allows" {
   expect rescued_order(district, [[0, 1, 2]]) == [[1, 0, 2]]
   tight = District { ..district, tanker: Tanker { ..district.tanker, last_minute: 7 * 60 + 250 } }
   expect rescued_order(tight, [[0, 1, 2]]) == [[1, 2, 0]]
+  expect rescued_order(ready_at(district, 18 * 60 - 250), [[0, 1, 2]]) == [[1, 2, 0]]
 }
 
 test "a relay at risk comes before an emptier tower behind it" {

@@ -1,8 +1,8 @@
-import ./district { District }
+import ./district { District, MinuteOfDay }
 import ./planner { plan_runs }
 import ./samples {
-  bad_days_if_filled_daily, crowded_district, district_of, small_tanks, three_towers, tower_row,
-  with_tanker, with_time_to_spare,
+  bad_days_if_filled_daily, crowded_district, district_of, ready_at, small_tanks, three_towers,
+  tower_row, with_tanker, with_time_to_spare,
 }
 
 fn causes_in(district: District) -> List<(Int, List<Cause>)> {
@@ -33,6 +33,13 @@ test "a tower that's out of reach only matters if it needs fuel" {
 test "a tank that can't hold two days' fuel above its reserve is too small" {
   expect causes_in(district_of(["A,200,100,200,,5,10,"], "depot,A,60")) == [(0, [:small_tank])]
   expect causes_in(district_of(["A,201,100,201,,5,10,"], "depot,A,60")).is_empty()
+}
+
+test "a late start is a lack of time, and a round trip is still judged by a whole day" {
+  rows = [tower_row("A", 190), tower_row("B", 140), tower_row("C", 190)]
+  district = district_of(rows, "depot,A,60\ndepot,B,60\ndepot,C,306")
+  expect causes_in(ready_at(district, each(16 * 60, 18 * 60, 23 * 60)))
+    == [(1, [:already_low, :no_time]), (0, [:no_time]), (2, [:too_far])]
 }
 
 test "a tower may lack time, and then fuel" {
@@ -80,7 +87,11 @@ test "if only fuel is short, it gets the blame" (seed: u64, has_small_tanks: Boo
   expect_blame(District { ..district, stock: stock % 8000 }, short: :no_fuel, plentiful: :no_time)
 }
 
-test "if only time is short, it gets the blame" (seed: u64, has_small_tanks: Bool) {
-  district = District { ..either_district(seed, has_small_tanks), stock: none }
+test "if only time is short, it gets the blame" (
+  seed: u64,
+  has_small_tanks: Bool,
+  ready: MinuteOfDay,
+) {
+  district = District { ..ready_at(either_district(seed, has_small_tanks), ready), stock: none }
   expect_blame(district, short: :no_time, plentiful: :no_fuel)
 }
