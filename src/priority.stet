@@ -160,7 +160,7 @@ fn Remainder.can_serve(self, district: District, tower: Int, free_minutes: Int) 
   })
 }
 
-fn has_time_for(district: District, runs: [Run], tower: Int, day: Int) -> Bool {
+pub fn has_time_for(district: District, runs: [Run], tower: Int, day: Int) -> Bool {
   claim if district.roads.is_connected(tower) and is_plainly_reachable(district, runs, tower, day) {
     result
   }

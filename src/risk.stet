@@ -1,6 +1,6 @@
 // Finds the towers that a plan leaves at risk, and why.
 import ./plan { Plan }
-import ./priority { Chance, chances }
+import ./priority { Chance, chances, has_time_for }
 import ./tank { Level, Tank, plan_days, watched_days }
 
 pub table Cause | text: Str {
@@ -96,7 +96,10 @@ fn causes(plan: Plan, tower: Int, low_days: [Int]) -> List<Cause> {
 
   missed = chances(plan.district, plan.runs, tower)
   if missed.any(chance => not chance.has_fuel) {
-    if is_also_out_of_time(missed) { found.push(:no_time) }
+    if is_also_out_of_time(missed) or is_hurt_by_late_start(plan, tower, best) {
+      found.push(:no_time)
+    }
+
     found.push(:no_fuel)
   } else if not missed.is_empty() or is_worse(tank, tank.mornings(plan.deliveries(tower)), best) {
     found.push(:no_time)
@@ -110,6 +113,15 @@ fn is_also_out_of_time(missed: [Chance]) -> Bool {
   due = missed[0].need.due
   missed.any(chance => chance.has_fuel)
     or not missed.any(chance => chance.need.due == due and chance.has_time)
+}
+
+// Whether the tank is needlessly low or dry on the second day, and the first had no time for it. A
+// small tank may have no missed chance to show for that, since it keeps room for later deliveries.
+fn is_hurt_by_late_start(plan: Plan, tower: Int, best: [Level]) -> Bool {
+  tank = plan.district.towers[tower].tank
+  plan.district.tanker.starts_late()
+    and is_worse(tank, tank.mornings(plan.deliveries(tower)[..1]), best)
+    and not has_time_for(plan.district, plan.runs, tower, 0)
 }
 
 fn mornings_if_filled_daily(tank: Tank) -> List<Level> {

@@ -42,6 +42,15 @@ test "a late start is a lack of time, and a round trip is still judged by a whol
     == [(1, [:already_low, :no_time]), (0, [:no_time]), (2, [:too_far])]
 }
 
+test "a small tank that runs dry for a late start says so, even if the fuel runs out later" {
+  district = District { ..district_of(["A,300,100,150,,10,10,"], "depot,A,60"), stock: 600 }
+  expect not all(plan_runs(district))[0].dry_days.has(1)
+  expect causes_in(district) == [(0, [:already_low, :small_tank, :no_fuel])]
+  expect all(plan_runs(ready_at(district, 16 * 60)))[0].dry_days.has(1)
+  expect causes_in(ready_at(district, 16 * 60))
+    == [(0, [:already_low, :small_tank, :no_time, :no_fuel])]
+}
+
 test "a tower may lack time, and then fuel" {
   district = district_of([tower_row("A", 155), tower_row("B", 160)], "depot,A,200\ndepot,B,200")
   expect causes_in(district) == [(1, [:no_time])]
@@ -94,4 +103,20 @@ test "if only time is short, it gets the blame" (
 ) {
   district = District { ..ready_at(either_district(seed, has_small_tanks), ready), stock: none }
   expect_blame(district, short: :no_time, plentiful: :no_fuel)
+}
+
+test "a late start gets the blame for what it costs, even if fuel is short too" (
+  seed: u64,
+  has_small_tanks: Bool,
+  stock: u16,
+) {
+  district = with_time_to_spare(either_district(seed, has_small_tanks))
+  whole = District { ..district, stock: stock % 8000 }
+  before = all(plan_runs(whole))
+  for risk in all(plan_runs(ready_at(whole, 18 * 60))) {
+    was = before.first_where(other => other.tower == risk.tower)
+    is_newly_low = risk.low_days.has(1) and not (was?.low_days else []).has(1)
+    is_newly_dry = risk.dry_days.has(1) and not (was?.dry_days else []).has(1)
+    if is_newly_low or is_newly_dry { expect risk.causes.has(:no_time) }
+  }
 }
