@@ -277,6 +277,25 @@ test "a mistake in a sheet is reported with its file and line" with scenarios {
   })
 }
 
+test "two ignored columns can have the same heading" with scenarios {
+  with_sheets(() => {
+    rows = ",Remarks,Remarks\nKuje,1000,100,190,,5,10,,gate locked,new filter\n"
+    write_file("towers.csv", towers_sheet.lines()[0] + rows)
+    write_file("roads.csv", "note,from,to,minutes,Note\ntarred,depot,Kuje,60,checkpoint\n")
+    expect run("--tanker 1000 --start 2027-01-07")
+      == in_time_for_kuje("", "07:00", "08:30", "10:00")
+  })
+}
+
+test "two columns that are read can't have the same heading" with scenarios {
+  rows = ",{each("reading", "Reading")}\nKuje,1000,100,190,,5,10,,700\n"
+  with_low_tower(() => {
+    write_file("towers.csv", towers_sheet.lines()[0] + rows)
+    expect run("--tanker 1000 --start 2027-01-07")
+      == refusal("towers.csv, line 1: two columns have the same name")
+  })
+}
+
 test "an option that makes no sense is refused" with scenarios {
   option = each(
     "--daylight 18:00-07:00",
