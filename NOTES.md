@@ -31,6 +31,7 @@ None.
 - A tank that's nearly full gets no stop for less than half a day's fuel, unless that keeps it above its reserve or keeps it from running dry.
 - A risk is put down to fuel if the depot has none for a delivery that the tower could use, and to time if the tanker couldn't have made one. Either or both can be named, even for a tank that's too small. A late start counts as a lack of time, but whether a round trip fits in the daylight hours is judged by a whole day.
 - A tower that's out of reach is only listed if its tank is at risk.
+- A row is skipped if all the columns that are read are blank, even if another column has a remark.
 - Names ignore case, and can't have a semicolon. No tower can be named depot.
 - These are refused: a ring of relays, a reading that's above the capacity or dated after the start, a road that's listed twice in one direction, and a junction with only one neighbor, which is probably a misspelled tower.
 - Readings, burn rates and outage hours can have two decimal places. Deliveries are whole liters.

@@ -43,8 +43,8 @@ the plan couldn't be written.
 
 ## The two sheets
 
-Both are CSV, as a spreadsheet saves it. Every column below has to be there, in any order, and others
-are ignored.
+Both are CSV, as a spreadsheet saves it. Every column below has to be there, once and in any
+order. Others are ignored, whatever their headings.
 
 | Towers | Meaning |
 |-|-|

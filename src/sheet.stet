@@ -14,7 +14,7 @@ pub type Name = Text
 pub data Row<T> { line: Int, cells: T }
 
 // Columns are found by their headings, in any order and case. Other columns are ignored, and so are
-// the empty rows that a spreadsheet leaves at the end.
+// the rows that are empty without them, such as those that a spreadsheet leaves at the end.
 pub fn rows<T: csv.Csv + Owned>(text: Str) -> List<Row<T>> {
   decode_rows<T>(text) catch e {
     fail match e {
@@ -25,13 +25,37 @@ pub fn rows<T: csv.Csv + Owned>(text: Str) -> List<Row<T>> {
 }
 
 fn decode_rows<T: csv.Csv + Owned>(text: Str) -> List<Row<T>> {
-  var reader = csv.named_reader(text, ','), found = List<Row<T>>()
-  reader.rename_columns(heading => heading.trim().lower_ascii())
+  wanted = csv.column_names<T>()
+  sheet = number_other_columns(text, wanted)
+  var reader = csv.named_reader(sheet, ','), found = List<Row<T>>()
+  reader.rename_columns(column_name)
   while reader.next() {
     if reader.row.all(cell => cell.is_blank()) { continue }
+    if wanted.all(name => reader.get(name) is some(cell) and cell.is_blank()) { continue }
     cells = reader.decode<T>(csv.RecordOptions { trim_cells: true })
     found.push(Row { line: reader.line, cells })
   }
 
   found
+}
+
+fn column_name(heading: Str) -> Text { heading.trim().lower_ascii() }
+
+// The reader refuses any heading that's there twice, so this tells the unwanted ones apart by a
+// number. They keep their text, since it may have line breaks that count in a mistake's line.
+fn number_other_columns(text: Str, wanted: [Text]) -> Text {
+  var header = csv.reader(text, ','), changes = List<csv.Change>()
+  if not header.next() { return text }
+  names = header.row.map(column_name)
+  if Set.of(names).size == names.size { return text }
+
+  for column, heading in header.row {
+    if not wanted.has(names[column]) {
+      changes.push(:set(header.row_number, column, "{column} {heading}"))
+    }
+  }
+
+  csv.with_changes(text, csv.Writer.for_programs(','), changes) catch csv.MissingRow(_) {
+    panic("the header is a row of the text")
+  }
 }
