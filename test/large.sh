@@ -1,5 +1,6 @@
 #!/bin/sh
-# Plans for 1,000 towers, far more than one tanker can serve, and audits what's printed.
+# Plans for 1,000 towers, far more than one tanker can serve, and audits what's printed. It does
+# that with a whole first day, and with a late start.
 set -eu
 
 awk 'BEGIN {
@@ -18,19 +19,25 @@ awk 'BEGIN {
   }
 }' > roads.csv
 
-code=0
-timeout 50 "$PROGRAM" towers.csv roads.csv --tanker 5000 --stock 60000 --start 2027-01-07 \
-  > plan || code=$?
-[ "$code" = 1 ] || { echo "expected exit code 1, but got $code"; exit 1; }
+for ready in 07:00 13:00; do
+  code=0
+  timeout 50 "$PROGRAM" towers.csv roads.csv --tanker 5000 --stock 60000 --start 2027-01-07 \
+    --ready $ready > plan || code=$?
+  [ "$code" = 1 ] || { echo "expected exit code 1, but got $code"; exit 1; }
 
-tr -d , < plan | awk '
-  function fail(why) { print why ": " $0; failed = 1 }
-  $NF == "loaded" { runs++; on_board = $(NF - 1); if ($(NF - 3) < "07:00") fail("before daylight") }
-  $1 ~ /^..:..$/ && $2 != "depot" { on_board -= $3; delivered += $3 }
-  $NF == "returned" {
-    if ($3 != on_board || on_board < 0) fail("liters are lost")
-    if ($1 > "18:00") fail("after dark")
-  }
-  $1 ~ /^T[0-9]+$/ && $2 ~ /^[0-9]+$/ { tanks++; if ($7 > 1000) fail("overfilled") }
-  END { exit failed || runs < 14 || tanks != 1000 || delivered > 60000 }
-'
+  tr -d , < plan | awk -v ready=$ready '
+    function fail(why) { print why ": " $0; failed = 1 }
+    $NF == "loaded" {
+      runs++; on_board = $(NF - 1)
+      if ($(NF - 3) < "07:00") fail("before daylight")
+      if ($3 == 7 && $5 < ready) fail("before the tanker is ready")
+    }
+    $1 ~ /^..:..$/ && $2 != "depot" { on_board -= $3; delivered += $3 }
+    $NF == "returned" {
+      if ($3 != on_board || on_board < 0) fail("liters are lost")
+      if ($1 > "18:00") fail("after dark")
+    }
+    $1 ~ /^T[0-9]+$/ && $2 ~ /^[0-9]+$/ { tanks++; if ($7 > 1000) fail("overfilled") }
+    END { exit failed || runs < 14 || tanks != 1000 || delivered > 60000 }
+  '
+done
