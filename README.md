@@ -79,7 +79,8 @@ proved that no plan gets past the check. That the planner always passes it is on
 - Liters loaded equal liters delivered plus liters returned. No load is more than the tanker holds or
   the depot has.
 - Each day's deliveries fit in the tank.
-- Each run's start and end are within daylight, and no two runs overlap.
+- Each run's start and end are within daylight, no run starts before the tanker is ready, and no two
+  runs overlap.
 - A relay outranks every tower behind it, and no tower at risk is passed over. That is, even with every
   top-up and every stop at a lower rank given up, one more stop or run couldn't bring it more fuel
   before a day when it's at risk. This leaves out the stops that NOTES.md says aren't made, for a
@@ -97,20 +98,23 @@ proved that no plan gets past the check. That the planner always passes it is on
   tomorrow. Then these two hold, and the rest of the check on passing over is only tested.
   - If a run brings it needed fuel today and leaves room in its tank, that run has no top-up, and
     nothing for the towers behind it.
-  - Say too that it has room for half a day's fuel and is within a day's round trip, and that today
-    the tanker is idle, or only serves the towers behind it and top-ups. Then the plan has no top-up,
-    no fuel for those towers, and no needed fuel for this one on a later day.
+  - Say too that it has room for half a day's fuel, that its round trip fits in the daylight that's
+    left today once the tanker is ready, and that today the tanker is idle, or only serves the towers
+    behind it and top-ups. Then the plan has no top-up, no fuel for those towers, and no needed fuel
+    for this one on a later day.
 
 **Only tested,** on examples and on random districts:
-- With enough fuel and time, no tank is low or dry on more days than if it were filled daily. One that
-  can hold over three days' fuel above its reserve isn't at risk after the first day.
+- With enough fuel and time, and a whole first day, no tank is low or dry on more days than if it were
+  filled daily. One that can hold over three days' fuel above its reserve isn't at risk after the
+  first day.
 - A relay is at risk no sooner, and on no more days, than if no lower tower needed anything. But one
   that would run dry even then can, rarely, have other bad days and a few more of them.
-- When only fuel is short, or only time, that's the reason given for a risk.
+- When only fuel is short, or only time, that's the reason given for a risk. Time is also named if a
+  late start leaves a tank low or dry on the second day.
 - The order of stops within a day, and which towers get top-ups.
 - The quickest drives and which towers are behind which, each against a plain search.
-- Reading the sheets and the options, projecting an old reading, the days that a tank may be dry, the
-  other reasons for a risk, the printing and the exit codes.
+- Reading the sheets, the options and the clock, projecting an old reading, the days that a tank may be
+  dry, the other reasons for a risk, the printing and the exit codes.
 
 The planner looks for short routes, and may miss the shortest. When even one day is nearly full, it may
 leave a tower at risk that a perfect plan would save. A thousand towers take about a second.
