@@ -1,6 +1,6 @@
 // Everything that a plan is made from.
 import ./roads { Roads }
-import ./tank { Liters, max_liters }
+import ./tank { Liters, max_liters, plan_days }
 import ./towers { Tower }
 
 pub const minutes_per_day = 24 * 60
@@ -20,8 +20,16 @@ pub data Tanker {
   nearby_minutes: DetourMinutes,  // the most driving that a top-up may add
 }
 
-// `stock` is the depot's fuel for the whole plan, or none if there's as much as is wanted.
-pub data District { towers: List<Tower>, roads: Roads, tanker: Tanker, stock: Liters? }
+// The liters that reach the depot by the start of each day, since the day before.
+pub type Restocks = [Size; plan_days]
+
+pub data District {
+  towers: List<Tower>,
+  roads: Roads,
+  tanker: Tanker,
+  stock: Liters?,  // what the depot starts with, or none if there's as much as is wanted
+  restocks: Restocks = [0; plan_days],
+}
   // A relay outranks every tower behind it.
   where every relay in towers {
     every tower in relay.behind {
@@ -31,6 +39,15 @@ pub data District { towers: List<Tower>, roads: Roads, tanker: Tanker, stock: Li
 
 // A higher rank is protected first.
 pub fn District.rank(self, tower: Int) -> Int { @towers[tower].behind.size }
+
+// All the fuel that has reached the depot by the start of this day, or none if there's no limit.
+pub fn District.supply(self, day: Int) -> Int? { (try @stock) + @restocks[..day + 1].sum() }
+
+// Whether this is the last day before a restock, or of the plan. The depot is at its lowest on
+// these days, so fuel that isn't missed on any of them isn't missed at all.
+pub fn District.is_low_point(self, day: Int) -> Bool {
+  day == plan_days - 1 or @restocks[day + 1] > 0
+}
 
 pub fn Tanker.daylight_minutes(self) -> Int { @last_minute - @first_minute }
 

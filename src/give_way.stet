@@ -23,14 +23,17 @@ pub fn give_way(edit schedule: Schedule, district: District, need: Need) {
     schedule.cancel(day, tower)
   }
 
+  // A stop's fuel only helps if the depot lacks some on that day or later.
   for (day, tower) in lower {
-    if schedule.in_stock(district, need.liters) == need.liters { break }
-    schedule.cancel(day, tower)
+    if schedule.in_stock(district, max(day, need.day), need.liters) < need.liters {
+      schedule.cancel(day, tower)
+    }
   }
 
   before = schedule.deliveries(need.tower)
-  late = before[need.due..].sum()
-  liters = min(need.liters, schedule.in_stock(district, need.liters) + late)
+  var without_late = copy schedule
+  for day in need.due..plan_days { without_late.cancel(day, need.tower) }
+  liters = without_late.in_stock(district, need.day, need.liters)
   urgent.squeeze_in(edit schedule, district, need.day, Stop { tower: need.tower, liters })
   if schedule.deliveries(need.tower)[need.day] == before[need.day] {
     panic("a tower that was passed over has a slot once the lower ranks give way")
@@ -61,11 +64,13 @@ fn trim_to_fit(edit schedule: Schedule, district: District, tower: Int) {
   }
 }
 
-// Whatever the depot lacks comes off the tower's last deliveries.
+// Whatever the depot lacks on a day comes off the tower's last deliveries up to then.
 fn trim_to_stock(edit schedule: Schedule, district: District, tower: Int) {
-  stock = district.stock else return
-  for day in reverse 0..plan_days {
-    excess = schedule.liters() - stock
-    if excess > 0 { schedule.take_back(day, tower, excess) }
+  for last in 0..plan_days {
+    if not district.is_low_point(last) { continue }
+    for day in reverse 0..=last {
+      left = schedule.left_after(district, last) else return
+      if left < 0 { schedule.take_back(day, tower, -left) }
+    }
   }
 }

@@ -1,7 +1,8 @@
 import ./district { MinuteOfDay }
 import ./plan { Plan }
 import ./samples {
-  crowded_district, district_of, ready_at, relays_last, schedule_with, stop, tower_row,
+  crowded_district, district_of, ready_at, relays_last, schedule_with, stocked, stop, tower_row,
+  with_restocks,
 }
 
 fn first_need(schedule: Schedule, district: District) -> Need? {
@@ -37,6 +38,14 @@ test "fuel is taken from the lowest rank's latest stop" {
     == schedule_with([(0, [stop(0, 41)]), (1, [stop(2, 50)]), (3, [stop(1, 50)])])
 }
 
+test "fuel that's lacking before a restock isn't taken from a stop after it" {
+  district = stocked(chain("depot,A,10\ndepot,B,10\ndepot,C,10"), 50, [(5, 500)])
+  expect after_one_step(district, [(3, [stop(1, 50)]), (5, [stop(2, 50)])])
+    == schedule_with([(0, [stop(0, 41)]), (5, [stop(2, 50)])])
+  expect after_one_step(district, [(3, [stop(0, 50)]), (5, [stop(0, 50)])])
+    == schedule_with([(0, [stop(0, 41)]), (3, [stop(0, 9)]), (5, [stop(0, 50)])])
+}
+
 test "a later delivery is cut, so that the tank isn't overfilled" {
   expect after_one_step(chain("depot,A,10"), [(1, [stop(0, 880)]), (1, [stop(0, 10)])])
     == schedule_with([(0, [stop(0, 41)]), (1, [stop(0, 839)]), (1, [stop(0, 10)])])
@@ -52,7 +61,8 @@ test "a schedule that puts relays last is mended, at no cost to an equal or high
   seed: u64,
   ready: MinuteOfDay,
 ) {
-  district = ready_at(crowded_district(seed), ready)
+  plain = ready_at(crowded_district(seed), ready)
+  district = each(plain, with_restocks(plain, seed))
   var schedule = relays_last(district)
   while first_need(schedule, district) is some(need) {
     before = schedule

@@ -16,10 +16,13 @@ pub type Plan { pub readonly district: District, pub readonly runs: List<Run> }
         visit.stop.liters > 0 and 0 <= visit.stop.top_up <= visit.stop.liters
       }
   }
-  // The depot only gives out what it has.
+  // The depot only gives out what has reached it by that day.
   claim if @district.stock is some(stock) {
     every at, run in @runs {
-      run.loaded <= stock - @runs[..at].sum(r => r.loaded - r.returned)
+      run.loaded
+        <= stock
+          + @district.restocks.first_items(run.day + 1).sum()
+          - @runs[..at].sum(r => r.loaded - r.returned)
     }
   }
   // No tank is overfilled.
@@ -61,7 +64,10 @@ fn checked(district: District, take runs: List<Run>) -> Plan {
   for at, run in runs {
     invariant used == runs[..at].sum(r => r.loaded - r.returned)
 
-    if district.stock is some(stock) and run.loaded > stock - used { fail BrokenRule.out_of_stock }
+    if district.supply(run.day) is some(supply) and run.loaded > supply - used {
+      fail BrokenRule.out_of_stock
+    }
+
     used += run.loaded - run.returned
   }
 

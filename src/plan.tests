@@ -1,4 +1,4 @@
-import ./samples { ready_at, schedule_with, three_towers }
+import ./samples { ready_at, schedule_with, stocked, three_towers }
 import ./schedule { Route, Stop }
 
 fn schedule_of(routes: [[(Int, Int)]]) -> Schedule {
@@ -43,6 +43,14 @@ test "a timetable that breaks a rule is refused" {
     runs[0],
     Run { ..runs[1], starts: runs[0].ends - 1 },
   ]) fails :overlapping_runs
+}
+
+test "a run that loads a restock before it has come is refused" {
+  district = three_towers(600, 1000, 1000)
+  in_time = stocked(district, 100, [(3, 300), (4, 900)])
+  runs = runs_of(in_time, schedule_of([[(0, 350)]]))
+  expect checked(in_time, runs).runs.map(run => (run.loaded, run.returned)) == [(400, 50)]
+  expect checked(stocked(district, 100, [(3, 299), (4, 901)]), runs) fails :out_of_stock
 }
 
 test "a run that starts before the tanker is ready is refused" {

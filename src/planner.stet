@@ -5,6 +5,7 @@ import ./plan { Plan }
 import ./rescue { rescue_first }
 import ./schedule { Schedule }
 import ./shorten { shorten }
+import ./tank { plan_days }
 import ./top_up { top_up }
 import ./urgent
 
@@ -74,7 +75,7 @@ fn share_time(edit schedule: Schedule, district: District, ranks: [List<Int>]) {
   if harm == Harm {} { return }
 
   // Short fuel is never shared between ranks.
-  if schedule.in_stock(district, 1) == 0 { return }
+  if schedule.in_stock(district, plan_days - 1, 1) == 0 { return }
 
   var trial = Schedule()
   urgent.protect(edit trial, district, towers)

@@ -4,7 +4,7 @@ import ./risk
 import ./roads { Site }
 import ./samples {
   bad_days_if_filled_daily, crowded_district, district_of, far_relay, random_district, ready_at,
-  schedule_with, small_tanks, stop, tower_row, with_tanker, with_time_to_spare,
+  schedule_with, small_tanks, stop, tower_row, with_restocks, with_tanker, with_time_to_spare,
 }
 import ./tank { Tank, liter }
 
@@ -94,7 +94,8 @@ test "a tower's share of short fuel comes in time, if the tanker has time" {
 }
 
 fn any_district(seed: u64, is_crowded: Bool, ready: MinuteOfDay) -> District {
-  ready_at(if is_crowded { crowded_district(seed) } else { random_district(seed) }, ready)
+  plain = ready_at(if is_crowded { crowded_district(seed) } else { random_district(seed) }, ready)
+  each(plain, with_restocks(plain, seed))
 }
 
 test "a driver who follows the plan has the time and the fuel for it" (
@@ -106,7 +107,8 @@ test "a driver who follows the plan has the time and the fuel for it" (
   var depot = district.stock else 1_000_000_000, back_at = (0, Int(ready))
   for run in plan_runs(district).runs {
     expect (run.day, run.starts) >= back_at and run.starts >= 7 * 60 and run.day < 14
-    expect run.loaded <= depot and run.loaded <= district.tanker.capacity
+    expect run.loaded <= depot + district.restocks[..run.day + 1].sum()
+    expect run.loaded <= district.tanker.capacity
     var on_board = run.loaded, leaves = run.starts + 30, site = Site.depot
     for visit in run.visits {
       expect visit.arrives == leaves + district.roads.drive(site, :tower(visit.stop.tower))

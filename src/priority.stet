@@ -2,8 +2,8 @@
 // planner's search for slots, so it doesn't use that.
 import ./district { District }
 import ./priority_terms {
-  comes_after, has_rival, is_all_rivals, is_plainly_reachable, is_short, least_on, most_on,
-  needed_at, needed_each_day, shares_load,
+  comes_between, has_rival, has_rival_fuel, is_all_rivals, is_plainly_reachable, is_short, least_on,
+  most_on, needed_at, needed_each_day, shares_load,
 }
 import ./roads { Site }
 import ./schedule { Stop }
@@ -13,11 +13,11 @@ import ./timetable { Run }
 // The tower is at risk on `due`, and has room for these liters on `day`, which is earlier.
 pub data Need { tower: Int, day: Int, due: Int, liters: Int }
 
-// Whether some of the tower's own fuel comes too late to help.
-fn Need.is_met_late(self, needed: [Int]) -> Bool {
-  claim if comes_after(needed, @due - 1) { result }
+// Whether some of the tower's own fuel comes too late to help, and by the day `last`.
+fn Need.is_met_late(self, needed: [Int], last: Int) -> Bool {
+  claim if comes_between(needed, @due - 1, last) { result }
 
-  needed[@due..].any(liters => liters > 0)
+  @due <= last and needed[@due..last + 1].any(liters => liters > 0)
 }
 
 // Whether there's time for one more stop or run that meets a need, at least in part, and fuel for
@@ -32,19 +32,18 @@ pub fn chances(district: District, runs: [Run], tower: Int) -> List<Chance> {
   claim every day in 0..plan_days {
     if is_short(tank, liters, day, liters[day] > 0)
         and is_plainly_reachable(district, runs, tower, day)
-        and (has_rival(district, runs, tower) or comes_after(liters, day))
+        and has_rival_fuel(district, runs, tower, liters, day)
         and district.roads.is_connected(tower) {
       any chance in result { chance.has_time and chance.has_fuel }
     }
   }
 
   needed = needed_by(runs, tower)
-  is_fuel_free = has_fuel_for(district, runs, tower)
   var found = List<Chance>()
   for day in 0..plan_days {
     need = need_on(district.towers[tower].tank, needed, tower, day) else continue
     has_time = has_time_for(district, runs, tower, day)
-    found.push(Chance { need, has_time, has_fuel: is_fuel_free or need.is_met_late(needed) })
+    found.push(Chance { need, has_time, has_fuel: has_fuel_for(district, runs, need, needed) })
   }
 
   found
@@ -114,13 +113,30 @@ fn kept_from(district: District, tower: Int, stop: Stop) -> Int {
   if district.rank(stop.tower) < district.rank(tower) { 0 } else { stop.needed() }
 }
 
-fn has_fuel_for(district: District, runs: [Run], tower: Int) -> Bool {
-  claim if has_rival(district, runs, tower) { result }
+// Whether `tower` has a right to any more of the fuel that has reached the depot by this day.
+pub fn is_fuel_free(district: District, runs: [Run], tower: Int, day: Int) -> Bool {
+  claim if has_rival(district, runs, tower, day) { result }
 
-  stock = district.stock else return true
-  runs.sum(run => run.delivered()) < stock or runs.any(run => {
-    run.visits.any(visit => kept_from(district, tower, visit.stop) < visit.stop.liters)
+  supply = district.supply(day) else return true
+  runs.sum(run => if run.day <= day { run.delivered() } else { 0 }) < supply or runs.any(run => {
+    run.day <= day
+      and run.visits.any(visit => kept_from(district, tower, visit.stop) < visit.stop.liters)
   })
+}
+
+// A liter that's loaded for this need is missing from the depot on every later day too.
+fn has_fuel_for(district: District, runs: [Run], need: Need, needed: [Int]) -> Bool {
+  claim if need.due == need.day + 1
+      and has_rival_fuel(district, runs, need.tower, needed, need.day) {
+    result
+  }
+
+  for last in need.day..plan_days {
+    if not district.is_low_point(last) or need.is_met_late(needed, last) { continue }
+    if not is_fuel_free(district, runs, need.tower, last) { return false }
+  }
+
+  true
 }
 
 // What's left of a run once it has given up all that `tower` has a right to.

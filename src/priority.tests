@@ -1,6 +1,7 @@
 import ./district { MinuteOfDay }
 import ./samples {
-  crowded_district, district_of, ready_at, relays_last, schedule_with, stop, tower_row, with_tanker,
+  crowded_district, district_of, ready_at, relays_last, schedule_with, stocked, stop, tower_row,
+  with_restocks, with_tanker,
 }
 import ./timetable { runs_of }
 
@@ -50,6 +51,19 @@ test "an empty depot is no excuse for bringing a tower's own fuel late" {
   district = District { ..far_apart(""), stock: 300 }
   expect days(district, [(1, [stop(0, 300)])]) == [0]
   expect days(district, [(0, [stop(0, 300)])]) == []
+}
+
+test "a relay is owed the fuel that has come, and not a restock that hasn't" {
+  district = stocked(far_apart("B"), 100, [(7, 2000)])
+  later: List<(Int, List<Stop>)> = [(7, [stop(0, 600)]), (8, [stop(1, 600)])]
+  expect days(district, later + [(0, [stop(0, 100)])]) == []
+  expect days(district, later + [(0, [stop(0, 99)]), (6, [stop(1, 1)])]).size == 7
+}
+
+test "early fuel that a higher rank needs after a restock isn't owed to a lower one" {
+  runs: List<(Int, List<Stop>)> = [(6, [stop(1, 300)]), (10, [stop(0, 600)])]
+  expect days(stocked(far_apart("", "A"), 100, [(4, 200), (10, 600)]), runs) == []
+  expect days(stocked(far_apart("", "A"), 100, [(4, 201), (10, 600)]), runs).has(0)
 }
 
 test "room on board can't go to a tower behind a relay that needs it" {
@@ -108,7 +122,8 @@ test "time and fuel are found exactly where the planner would find them" (
   seed: u64,
   ready: MinuteOfDay,
 ) {
-  district = ready_at(crowded_district(seed), ready)
+  plain = ready_at(crowded_district(seed), ready)
+  district = each(plain, with_restocks(plain, seed))
   schedule = relays_last(district)
   runs = runs_of(district, schedule)
   for tower, relay in district.towers {
@@ -118,8 +133,10 @@ test "time and fuel are found exactly where the planner would find them" (
       for day in 0..plan_days { cleared.cancel(day, other) }
     }
 
-    expect has_fuel_for(district, runs, tower) == (cleared.in_stock(district, 1) == 1)
     for day in 0..plan_days {
+      need = Need { tower, day, due: plan_days, liters: 1 }
+      expect has_fuel_for(district, runs, need, needed_by(runs, tower))
+        == (cleared.in_stock(district, day, 1) == 1)
       expect has_time_for(district, runs, tower, day)
         == not cleared.slots(district, day, tower).is_empty()
     }

@@ -2,8 +2,8 @@
 import ./plan { Plan }
 import ./priority { passed_over }
 import ./priority_terms {
-  comes_after, fits_in_day, has_rival, is_all_rivals, is_plainly_reachable, is_rival, is_short,
-  least_on, most_on, needed_at, needed_each_day, shares_load,
+  comes_between, fits_in_day, has_rival, is_all_rivals, is_plainly_reachable, is_rival,
+  is_same_stock, is_short, least_on, most_on, needed_at, needed_each_day, shares_load,
 }
 import ./tank { Tank, plan_days }
 import ./timetable { Run, liters_at }
@@ -34,16 +34,19 @@ pub proof fn short_relay_shares_no_load(plan: Plan, relay: Int, run: Run) {
   // A rival on board would make this a day on which the check finds the relay passed over.
   prove if any visit in run.visits { is_rival(district, relay, visit.stop) } {
     shares_load(district, run, relay)
-      and has_rival(district, plan.runs, relay)
+      and has_rival(district, plan.runs, relay, run.day)
+      and is_same_stock(district, run.day, run.day)
       and is_plainly_reachable(district, plan.runs, relay, run.day)
   }
 }
 
 // If a tower is left short on a day when the tanker is idle, or only serves the towers behind it
-// and top-ups, then those get no fuel on any day. Nor is its own fuel kept for a later day.
-pub proof fn short_relay_yields_no_day(plan: Plan, relay: Int, day: Int) {
+// and top-ups, then those get no fuel on any day before the next restock. Nor is its own fuel kept
+// for a later one of those days.
+pub proof fn short_relay_yields_no_day(plan: Plan, relay: Int, day: Int, last: Int) {
   spec district = plan.district
 
+  require 0 <= last < plan_days, is_same_stock(district, day, last)
   require 0 <= relay < district.towers.size,
     district.roads.is_connected(relay),
     fits_in_day(district, relay, day)
@@ -54,8 +57,8 @@ pub proof fn short_relay_yields_no_day(plan: Plan, relay: Int, day: Int) {
   require is_short(district.towers[relay].tank, delivered_each_day(plan.runs, relay), day, false)
 
   claim if passed_over(district, plan.runs, relay) returns _ {
-    not has_rival(district, plan.runs, relay)
-      and not comes_after(needed_each_day(plan.runs, relay), day)
+    not has_rival(district, plan.runs, relay, last)
+      and not comes_between(needed_each_day(plan.runs, relay), day, last)
   }
 
   top_ups_hide_no_need(plan, relay, day, false)

@@ -18,9 +18,32 @@ pub spec fn is_wholly_rival(district: District, relay: Int, stop: Stop) -> Bool 
     and (stop.top_up == stop.liters or district.towers[relay].behind.has(stop.tower))
 }
 
-pub spec fn has_rival(district: District, runs: [Run], relay: Int) -> Bool {
+// Whether there's such a stop by the day `last`.
+pub spec fn has_rival(district: District, runs: [Run], relay: Int, last: Int) -> Bool {
   any run in runs {
-    any visit in run.visits { is_rival(district, relay, visit.stop) }
+    run.day <= last and any visit in run.visits { is_rival(district, relay, visit.stop) }
+  }
+}
+
+// Whether no restock comes after `day` and by `last`, so that all the fuel that's loaded up to then
+// had reached the depot on `day`. With no restocks, that's so to the end of the plan.
+pub spec fn is_same_stock(district: District, day: Int, last: Int) -> Bool {
+  every later in 0..plan_days {
+    if day < later <= last { district.restocks[later] == 0 }
+  }
+}
+
+// Whether fuel that has reached the depot by `day` goes to a rival, or to `relay` on a later day.
+pub spec fn has_rival_fuel(
+  district: District,
+  runs: [Run],
+  relay: Int,
+  needed: [Int],
+  day: Int,
+) -> Bool {
+  any last in 0..plan_days {
+    is_same_stock(district, day, last)
+      and (has_rival(district, runs, relay, last) or comes_between(needed, day, last))
   }
 }
 
@@ -73,8 +96,8 @@ pub spec fn needed_each_day(runs: [Run], tower: Int) -> [Int] {
     .map(day => runs.sum(run => if run.day == day { needed_at(run.visits, tower) } else { 0 }))
 }
 
-pub spec fn comes_after(delivered: [Int], day: Int) -> Bool {
-  any later, liters in delivered { later > day and liters > 0 }
+pub spec fn comes_between(delivered: [Int], day: Int, last: Int) -> Bool {
+  any later, liters in delivered { day < later <= last and liters > 0 }
 }
 
 // The least and the most that the tank can hold on this morning.

@@ -4,7 +4,7 @@ import time
 import ./district { District, MinuteOfDay, Tanker, TankerLiters }
 import ./roads
 import ./schedule { Route, Schedule, Stop }
-import ./tank { Tank, liter }
+import ./tank { Liters, Tank, liter }
 import ./towers
 import ./urgent
 
@@ -136,6 +136,22 @@ pub fn with_tanker(district: District, liters: TankerLiters) -> District {
 
 pub fn ready_at(district: District, minute: MinuteOfDay) -> District {
   District { ..district, tanker: Tanker { ..district.tanker, ready_minute: minute } }
+}
+
+// Each restock is a day and its liters.
+pub fn stocked(district: District, stock: Liters, restocks: [(Int, Int)]) -> District {
+  var changed = District { ..district, stock }
+  for (day, liters) in restocks { changed.restocks[day] += liters }
+  changed
+}
+
+// A small stock and up to four restocks, which may or may not be enough.
+pub fn with_restocks(district: District, seed: u64) -> District {
+  var rng = random.new(~seed)
+  count = 1 + rng.below(4)
+  most = 3000 * district.towers.size / count
+  restocks = List.filled_by(count, _ => (rng.below(14), 1 + rng.below(most)))
+  stocked(district, rng.below(500 * district.towers.size), restocks)
 }
 
 // The same tanks, with a tanker that has time for everything.

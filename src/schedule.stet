@@ -90,12 +90,21 @@ pub fn Schedule.deliveries(self, tower: Int) -> List<Int> {
   }))
 }
 
-pub fn Schedule.liters(self) -> Int { @days.sum(routes => routes.sum(route => route.liters())) }
+// What the depot has left at the end of this day, or none if there's no limit.
+pub fn Schedule.left_after(self, district: District, day: Int) -> Int? {
+  (try district.supply(day)) - @days[..day + 1].sum(routes => routes.sum(route => route.liters()))
+}
 
-// As much of `wanted` as the depot still has.
-pub fn Schedule.in_stock(self, district: District, wanted: Int) -> Int {
-  stock = district.stock else return wanted
-  min(wanted, stock - @liters())
+// As much of `wanted` as the depot has on this day, and can do without on every later one.
+pub fn Schedule.in_stock(self, district: District, day: Int, wanted: Int) -> Int {
+  var liters = wanted
+  for later in day..plan_days {
+    if district.is_low_point(later) and @left_after(district, later) is some(left) {
+      liters = min(liters, left)
+    }
+  }
+
+  liters
 }
 
 // The best slot in each of the day's runs, and a run of its own, wherever there's time and room.

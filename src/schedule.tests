@@ -1,4 +1,4 @@
-import ./samples { three_towers }
+import ./samples { schedule_with, stocked, stop, three_towers }
 
 fn with_first_day(routes: List<Route>) -> Schedule {
   var schedule = Schedule()
@@ -43,5 +43,12 @@ test "canceling a run's only stop cancels the run" {
 
 test "scheduled fuel is no longer in stock" {
   district = District { ..three_towers(0, 0, 0), stock: 800 }
-  expect with_first_day([route_to(0, 500)]).in_stock(district, 400) == 300
+  expect with_first_day([route_to(0, 500)]).in_stock(district, 0, 400) == 300
+}
+
+test "fuel is in stock once it has come, unless a later run counts on it" {
+  district = stocked(three_towers(0, 0, 0), 300, [(4, 100), (9, 1000)])
+  expect [3, 4, 8, 9].map(day => Schedule().in_stock(district, day, 2000)) == [300, 400, 400, 1400]
+  schedule = schedule_with([(6, [stop(0, 350)])])
+  expect [3, 4, 8, 9].map(day => schedule.in_stock(district, day, 2000)) == [50, 50, 50, 1050]
 }

@@ -49,7 +49,7 @@ fn serve_again(edit schedule: Schedule, district: District, tower: Int, earlier:
     var offers = List<Offer>()
     for day in reverse 0..due {
       needed = min(earlier.sum() - delivered.sum(), tank.lacking(delivered, day, watched_days - 1))
-      wanted = min(needed, tank.extra_room(delivered, day))
+      wanted = schedule.in_stock(district, day, min(needed, tank.extra_room(delivered, day)))
       if wanted == 0 { continue }
       for slot in schedule.slots(district, day, tower) {
         offers.push(Offer { slot, liters: min(wanted, slot.spare) })

@@ -79,7 +79,8 @@ fn timed_run(district: District, route: Route, day: Int, starts: Int, loaded: In
   Run { day, starts, ends, loaded, returned: loaded - route.liters(), visits }
 }
 
-// The tanker leaves as full as the depot can make it, and what it brings back is stock again.
+// The tanker leaves as full as the depot can make it at that moment, and what it brings back is
+// stock again.
 pub fn runs_of(district: District, schedule: Schedule) -> List<Run> {
   claim every run in result { run.follows_roads(district) }
 
@@ -88,7 +89,7 @@ pub fn runs_of(district: District, schedule: Schedule) -> List<Run> {
     var starts = district.tanker.first_minute_on(day)
     for route in routes {
       full = district.tanker.capacity
-      loaded = if district.stock is some(stock) { min(full, stock - used) } else { full }
+      loaded = if district.supply(day) is some(supply) { min(full, supply - used) } else { full }
       run = timed_run(district, route, day, starts, loaded)
       starts = run.ends
       used += run.delivered()

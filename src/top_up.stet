@@ -27,7 +27,7 @@ fn spare_fuel(schedule: Schedule, district: District, tower: Int, day: Int, spar
   claim result.top_up == result.liters
 
   room = district.towers[tower].tank.extra_room(schedule.deliveries(tower), day)
-  liters = schedule.in_stock(district, min(room, spare))
+  liters = schedule.in_stock(district, day, min(room, spare))
   Stop { tower, liters, top_up: liters }
 }
 

@@ -1,5 +1,5 @@
 import ./district { Tanker }
-import ./samples { district_of, random_district, tower_row }
+import ./samples { district_of, random_district, stocked, tower_row }
 import ./urgent
 
 fn urgent_schedule(district: District) -> Schedule {
@@ -40,6 +40,14 @@ test "there's no extra stop for less than a quarter of a tank, or after dark" {
     == [349, 0, 0]
   expect top_ups(District { ..district, tanker: Tanker { ..district.tanker, last_minute: 610 } })
     == [349, 300, 0]
+}
+
+test "a top-up only has the early fuel that no tower needs, before a restock or after it" {
+  // A needs 661 liters on day 0, and B needs 411 on day 5.
+  district = district_of([tower_row("A", 190), tower_row("B", 440)], "depot,A,150\ndepot,B,150")
+  expect top_ups(stocked(district, 1100, [(6, 2000)])) == [28, 0]
+  expect top_ups(stocked(district, 1000, [(5, 100)])) == [28, 0]
+  expect top_ups(stocked(district, 700, [(5, 500)])) == [39, 89]
 }
 
 test "top-ups add no run, and leave every needed delivery as it was" (seed: u64) {

@@ -33,7 +33,7 @@ fn protect_on(edit schedule: Schedule, district: District, tower: Int, due: Int)
         if room < lacking and not tank.is_kept_running(delivered, day, due, room) { continue }
       }
 
-      stop = Stop { tower, liters: schedule.in_stock(district, min(lacking, room)) }
+      stop = Stop { tower, liters: schedule.in_stock(district, day, min(lacking, room)) }
       if stop.liters == 0 { continue }
       if may_add_stop {
         squeeze_in(edit schedule, district, day, stop)
