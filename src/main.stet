@@ -3,13 +3,15 @@ import cli
 import io
 import system
 import time
-import ./district { DetourMinutes, District, JobMinutes, MinuteOfDay, Tanker, TankerLiters }
+import ./district {
+  DetourMinutes, District, JobMinutes, MinuteOfDay, Restocks, Tanker, TankerLiters,
+}
 import ./planner
 import ./report
 import ./risk
 import ./roads
 import ./sheet { Mistake }
-import ./tank { Liters, watched_days }
+import ./tank { Liters, plan_days, watched_days }
 import ./towers
 
 // Plans two weeks of tanker runs to the generators of cell towers.
@@ -17,7 +19,8 @@ data Options {
   towers: cli.File,  // a CSV sheet of towers and their tanks
   roads: cli.File,  // a CSV sheet of road times
   tanker: TankerLiters,  // what the tanker holds
-  stock: Liters?,  // what the depot has for the two weeks, if it's limited
+  stock: Liters?,  // what the depot starts with, if it's limited
+  restocks: List<Restock>,  // more fuel, from the start of that day; may be given many times
   start: Start?,  // the first day, if it isn't today in Nigeria
   ready: Ready?,  // when loading can begin on the first day; with no --start, it's now
   daylight: Daylight = Daylight { first: 7 * 60, last: 18 * 60 },  // when the tanker may work
@@ -31,12 +34,44 @@ Options is cli.Cli {
   roads as "ROADS"
   tanker as "--tanker LITERS"
   stock as "--stock LITERS"
+  restocks as "--restock YYYY-MM-DD:LITERS"
   start as "--start YYYY-MM-DD"
   ready as "--ready HH:MM"
   daylight as "--daylight HH:MM-HH:MM"
 }
 
 type Start = time.Date where it.plus_days(watched_days) is not none, "is too far in the future"
+
+data Restock { date: time.Date, liters: Liters }
+
+Restock is Shown {
+  fn text(self) -> Text { "{@date}:{@liters}" }
+}
+
+Restock is FromText {
+  misfit = "must be a date and whole liters from 1 to a billion, such as 2027-01-14:5000"
+
+  fn read(text: Str) -> Restock? {
+    (date, some(digits)) = text.cut(':') else return none
+    liters = try Liters.of(try digits.to_u64())
+    if liters > 0 { Restock { date: try time.Date.parse(date), liters } } else { none }
+  }
+}
+
+fn restocks_by_day(options: Options, start: time.Date) -> Restocks {
+  var liters: Restocks = [0; plan_days]
+  for restock in options.restocks {
+    if options.stock is none { fail cli.invalid("diesel-runs", "--restock needs --stock") }
+    day = restock.date.day_number() - start.day_number()
+    if day < 0 {
+      fail cli.invalid("diesel-runs", "--restock {restock} is before the first day, {start}")
+    }
+
+    if day < plan_days { liters[day] += restock.liters }
+  }
+
+  liters
+}
 
 data Ready { minute: MinuteOfDay }
 
@@ -83,7 +118,12 @@ fn now_in_nigeria() -> (time.Date, MinuteOfDay) {
   (time.date(now), minute_of(time.time_of_day(now)))
 }
 
-fn read_district(options: Options, start: time.Date, ready_minute: MinuteOfDay) -> District {
+fn read_district(
+  options: Options,
+  start: time.Date,
+  ready_minute: MinuteOfDay,
+  restocks: Restocks,
+) -> District {
   all = towers.read(io.read_text(options.towers.path()), start) catch Mistake(mistake) {
     fail BadSheet { file: "{options.towers}", mistake }
   }
@@ -103,7 +143,7 @@ fn read_district(options: Options, start: time.Date, ready_minute: MinuteOfDay) 
     nearby_minutes: options.nearby_minutes,
   }
 
-  District { towers: all, roads: network, tanker, stock: options.stock }
+  District { towers: all, roads: network, tanker, stock: options.stock, restocks }
 }
 
 fn report_error(exit_code: u8, message: Str) -> u8 {
@@ -117,7 +157,8 @@ fn main() -> u8 {
   options = cli.read<Options>("diesel-runs") catch e { return cli.report(e) }
   (start, earliest) = if options.start is some(day) { (day, 0) } else { now_in_nigeria() }
   ready_minute = options.ready?.minute else earliest
-  district = read_district(options, start, ready_minute) catch e {
+  restocks = restocks_by_day(options, start) catch e { return cli.report(e) }
+  district = read_district(options, start, ready_minute, restocks) catch e {
     return report_error(2, match e {
       BadSheet(bad) => "{bad.file}, line {bad.mistake.line}: {bad.mistake.message}"
       io.Error(unread) => "{unread.unquoted()}"

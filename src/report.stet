@@ -53,14 +53,20 @@ fn runs_table(plan: Plan, start: time.Date) -> Text {
   unicode.format_table(rows, [:right, :left, :left, :left, :right])
 }
 
-fn fuel_totals(plan: Plan) -> Text {
+fn fuel_totals(plan: Plan, start: time.Date) -> Text {
   loaded = plan.runs.sum(run => run.loaded)
   delivered = plan.runs.sum(run => run.delivered())
   returned = plan.runs.sum(run => run.returned)
   var text = "Loaded {loaded.with_commas()} L = delivered {delivered.with_commas()} L"
     + " + returned {returned.with_commas()} L.\n"
-  if plan.district.stock is some(stock) {
-    text += "The depot has {(stock - delivered).with_commas()} L left of {stock.with_commas()} L.\n"
+  for day, liters in plan.district.restocks {
+    if liters > 0 {
+      text += "The depot gets {liters.with_commas()} L on {day_name(start, day)}.\n"
+    }
+  }
+
+  if plan.district.supply(plan_days - 1) is some(supply) {
+    text += "The depot has {(supply - delivered).with_commas()} L left of {supply.with_commas()} L.\n"
   }
 
   text
@@ -115,7 +121,7 @@ pub fn text(plan: Plan, risks: [Risk], start: time.Date) -> Text {
   var sections: List<Text> = [
     "RUNS from {day_name(start, 0)} {start.year}{ready} to {day_name(start, plan_days - 1)}\n",
     if plan.runs.is_empty() { "None.\n" } else { runs_table(plan, start) },
-    fuel_totals(plan),
+    fuel_totals(plan, start),
     "TANKS, in liters\n",
     tanks_table(plan, start),
     "AT RISK through {day_name(start, watched_days - 1)}\n",

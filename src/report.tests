@@ -43,7 +43,7 @@ test "the printed liters add up, in each run, at each tower and in the totals" (
     totals += "The depot has {stock - delivered} L left of {stock} L.\n"
   }
 
-  expect fuel_totals(plan).replace(",", "") == totals
+  expect fuel_totals(plan, start).replace(",", "") == totals
 }
 
 test "every risk is printed, and no other tower is called at risk" (seed: u64) {
