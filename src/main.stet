@@ -20,7 +20,7 @@ data Options {
   roads: cli.File,  // a CSV sheet of road times
   tanker: TankerLiters,  // what the tanker holds
   stock: Liters?,  // what the depot starts with, if it's limited
-  restocks: List<Restock>,  // more fuel, from the start of that day; may be given many times
+  restocks: List<Restock>,  // more fuel, from the start of that day
   start: Start?,  // the first day, if it isn't today in Nigeria
   ready: Ready?,  // when loading can begin on the first day; with no --start, it's now
   daylight: Daylight = Daylight { first: 7 * 60, last: 18 * 60 },  // when the tanker may work

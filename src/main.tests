@@ -435,3 +435,42 @@ test "a restock without a stock is refused" with scenarios {
     expect result.exit_code == 2 and result.stdout == "" and result.stderr.contains("--stock")
   })
 }
+
+test "a relay leaves the early fuel that a restock can bring it in time" with scenarios {
+  stdout = """
+    RUNS from Thu 7 Jan 2027 to Wed 20 Jan
+
+    Run  Day         Time   Place  Liters
+      1  Thu 7 Jan   07:00  depot     622  loaded
+                     08:30  Abaji     311  needed
+                     09:20  Kwali     311  needed
+                     10:40  depot       0  returned
+
+      2  Thu 14 Jan  07:00  depot     700  loaded
+                     08:30  Abaji     350  needed
+                     09:20  Kwali     350  needed
+                     10:40  depot       0  returned
+
+    Loaded 1,322 L = delivered 1,322 L + returned 0 L.
+    The depot gets 700 L on Thu 14 Jan.
+    The depot has 0 L left of 1,322 L.
+
+    TANKS, in liters
+
+    Tower  Relays for  Burn/day  Reserve  Start  Delivered  End  Low if left
+    Abaji           1        50      100    190        661  151  Fri 8 Jan
+    Kwali           0        50      100    190        661  151  Fri 8 Jan
+
+    AT RISK through Thu 21 Jan
+
+    None.
+
+    """
+  restocks = "--restock 2027-01-14:700"
+  tower_rows = "Abaji,1000,100,190,,2.5,20,Kwali\nKwali,1000,100,190,,2.5,20,\n"
+  road_rows = "depot,Abaji,60\nAbaji,Kwali,20\nKwali,depot,50\ndepot,Kwali,80\nKwali,Abaji,40\n"
+  with_rows(tower_rows, road_rows, () => {
+    expect run("--tanker 1000 --start 2027-01-07 --stock 622 {restocks}")
+      == CommandResult { stdout }
+  })
+}

@@ -90,6 +90,20 @@ pub fn Schedule.deliveries(self, tower: Int) -> List<Int> {
   }))
 }
 
+// The same for every tower that gets any, in one pass.
+pub fn Schedule.deliveries_by_tower(self) -> Map<Int, [Int; plan_days]> {
+  var by_tower = Map<Int, [Int; plan_days]>()
+  for day, routes in @days {
+    for route in routes {
+      for stop in route.stops {
+        by_tower.get_or_insert(stop.tower, [0; plan_days])[day] += stop.liters
+      }
+    }
+  }
+
+  by_tower
+}
+
 // What the depot has left at the end of this day, or none if there's no limit.
 pub fn Schedule.left_after(self, district: District, day: Int) -> Int? {
   (try district.supply(day)) - @days[..day + 1].sum(routes => routes.sum(route => route.liters()))

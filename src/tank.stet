@@ -93,6 +93,17 @@ pub fn Tank.lacking(self, delivered: [Int], day: Int, due: Int) -> Int {
   (@reserve * liter - left) / liter + 1
 }
 
+// How many of the liters that come on `day` can come on `later`, with the tank safe until then.
+pub fn Tank.can_wait(self, delivered: [Int], day: Int, later: Int) -> Int {
+  var liters = delivered[day]
+  for morning in @mornings(delivered)[day + 1..later + 1] {
+    if @is_at_risk(morning) { return 0 }
+    liters = min(liters, (morning.least - @daily_burn - @reserve * liter - 1) / liter)
+  }
+
+  liters
+}
+
 // Whether the tank may run dry on `due`, and these liters on `day` would prevent that.
 pub fn Tank.is_kept_running(self, delivered: [Int], day: Int, due: Int, liters: Int) -> Bool {
   @may_run_dry(@mornings(delivered)[due]) and liters >= @lacking(delivered, day, due) - @reserve

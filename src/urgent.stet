@@ -1,24 +1,33 @@
 // Schedules the deliveries that keep tanks above their reserves.
 import ./district { District }
 import ./schedule { Schedule, Stop }
+import ./split
 import ./tank { liter, watched_days }
 
 // Gets all of these towers through one day before it looks at the next, so that they share a
-// shortage evenly. It never takes anything from a tower that's already in the schedule.
+// shortage evenly. All that it takes from a tower that's already in the schedule is early fuel that
+// a restock replaces in time.
 pub fn protect(edit schedule: Schedule, district: District, towers: [Int]) {
   by_urgency = towers.sorted_by(tower => {
     tank = district.towers[tower].tank
     tank.days_to_burn(tank.opening)
   })
 
+  has_restocks = district.restocks[1..].any(liters => liters > 0)
   for due in 1..watched_days {
-    for tower in by_urgency { protect_on(edit schedule, district, tower, due) }
+    for tower in by_urgency {
+      protect_on(edit schedule, district, tower, due, may_split: false)
+      if has_restocks {
+        protect_on(edit schedule, district, tower, due, may_split: true)
+      }
+    }
   }
 }
 
 // Brings more to a stop that's already planned if it can. A new stop goes as late as possible,
-// which leaves the early days for towers that can't wait.
-fn protect_on(edit schedule: Schedule, district: District, tower: Int, due: Int) {
+// which leaves the early days for towers that can't wait. With `may_split`, it uses the fuel that
+// splitting other towers' deliveries can free.
+fn protect_on(edit schedule: Schedule, district: District, tower: Int, due: Int, may_split: Bool) {
   tank = district.towers[tower].tank
   var delivered = schedule.deliveries(tower)
   for may_add_stop in [false, true] {
@@ -31,6 +40,12 @@ fn protect_on(edit schedule: Schedule, district: District, tower: Int, due: Int)
       room = tank.extra_room(delivered, day)
       if delivered[day] == 0 and 2 * room * liter < tank.daily_burn {
         if room < lacking and not tank.is_kept_running(delivered, day, due, room) { continue }
+      }
+
+      if may_split {
+        spare = schedule.slots(district, day, tower).sum(slot => slot.spare)
+        wanted = Stop { tower, liters: min(min(lacking, room), spare) }
+        split.free_fuel(edit schedule, district, day, wanted)
       }
 
       stop = Stop { tower, liters: schedule.in_stock(district, day, min(lacking, room)) }
@@ -48,7 +63,7 @@ fn protect_on(edit schedule: Schedule, district: District, tower: Int, due: Int)
 
 // Adds to a tower's stop on this day. If that overloads the run, it tries moving the stop to
 // another.
-fn enlarge(edit schedule: Schedule, district: District, day: Int, extra: Stop) {
+pub fn enlarge(edit schedule: Schedule, district: District, day: Int, extra: Stop) {
   existing = schedule.slots(district, day, extra.tower)
     .filter(slot => slot.place is :existing_stop(_, _) and slot.spare >= extra.liters)
   if existing.first() is some(slot) { return schedule.deliver(slot, extra) }
