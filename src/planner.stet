@@ -4,6 +4,7 @@ import ./give_way { first_passed_over, give_way }
 import ./plan { Plan }
 import ./rescue { rescue_first }
 import ./schedule { Schedule }
+import ./settle { settle_splits }
 import ./shorten { shorten }
 import ./tank { plan_days }
 import ./top_up { top_up }
@@ -107,9 +108,10 @@ pub fn plan_runs(district: District) -> Plan {
   shorten(edit schedule, district)
   loop {
     meet_needs(edit schedule, district, all_ranks, owed: towers)
+    settle_splits(edit schedule, district)
     rescue_first(edit schedule, district)
 
-    // A run's new order may have made time for another stop.
+    // A stop's new day, or a run's new order, may have made time for another stop.
     if first_passed_over(schedule, district, towers) is none { break }
   }
 

@@ -164,6 +164,16 @@ pub fn with_time_to_spare(district: District) -> District {
   }
 }
 
+// Fuel is all that can be short here, since every tank holds many days' worth.
+pub fn easy_district(seed: u64) -> District {
+  var district = with_time_to_spare(random_district(seed))
+  for edit tower in district.towers {
+    tower.tank = Tank { ..tower.tank, capacity: tower.tank.capacity + 600 }
+  }
+
+  district
+}
+
 // On how many days a tank may be low, and on how many dry, if it's filled on every one.
 pub fn bad_days_if_filled_daily(tank: Tank) -> (Int, Int) {
   var least: Int = tank.opening, most: Int = tank.opening, low = 0, dry = 0

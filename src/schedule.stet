@@ -111,8 +111,13 @@ pub fn Schedule.left_after(self, district: District, day: Int) -> Int? {
 
 // As much of `wanted` as the depot has on this day, and can do without on every later one.
 pub fn Schedule.in_stock(self, district: District, day: Int, wanted: Int) -> Int {
+  @in_stock_until(district, day, plan_days, wanted)
+}
+
+// The same, for fuel that's only missing from the depot until the day `until`.
+pub fn Schedule.in_stock_until(self, district: District, day: Int, until: Int, wanted: Int) -> Int {
   var liters = wanted
-  for later in day..plan_days {
+  for later in day..until {
     if district.is_low_point(later) and @left_after(district, later) is some(left) {
       liters = min(liters, left)
     }

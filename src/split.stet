@@ -100,21 +100,33 @@ fn best_move(schedule: Schedule, district: District, last: Int, lacking: Stop) -
   none
 }
 
-// Makes the move if there's the fuel, the time and the room for it, and the tower is no worse off.
-// Otherwise it changes nothing.
+// Changes nothing if it can't make the move.
 pub fn make(edit schedule: Schedule, district: District, move: Move) -> Bool {
-  tank = district.towers[move.tower].tank
-  before = schedule.deliveries(move.tower)
-  var after = copy before
-  after[move.from] -= move.liters
-  after[move.to] += move.liters
-  if not tank.holds(after) or tank.first_worse_day(after, before) is not none { return false }
-
   var trial = copy schedule
   trial.take_back(move.from, move.tower, move.liters)
-  if trial.in_stock(district, move.to, move.liters) < move.liters { return false }
-  urgent.enlarge(edit trial, district, move.to, Stop { tower: move.tower, liters: move.liters })
-  if trial.deliveries(move.tower) != after { return false }
-  schedule = trial
-  true
+  stop = Stop { tower: move.tower, liters: move.liters }
+  is_made = deliver_instead(edit trial, district, move.to, stop, schedule.deliveries(move.tower))
+  if is_made { schedule = trial }
+  is_made
+}
+
+// Delivers liters that were taken back from another day, if there's the fuel, the time and the
+// room, and the tower is then as safe as it was with the `earlier` deliveries.
+pub fn deliver_instead(
+  edit schedule: Schedule,
+  district: District,
+  day: Int,
+  stop: Stop,
+  earlier: [Int],
+) -> Bool {
+  tank = district.towers[stop.tower].tank
+  var delivered = schedule.deliveries(stop.tower)
+  delivered[day] += stop.liters
+  if not tank.holds(delivered) or tank.first_worse_day(delivered, earlier) is not none {
+    return false
+  }
+
+  if schedule.in_stock(district, day, stop.liters) < stop.liters { return false }
+  urgent.enlarge(edit schedule, district, day, stop)
+  schedule.deliveries(stop.tower) == delivered
 }

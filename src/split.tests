@@ -2,10 +2,10 @@ import random
 import ./planner { plan_runs }
 import ./risk
 import ./samples {
-  crowded_district, district_of, random_district, relays_last, schedule_with, stocked, stop,
+  crowded_district, district_of, easy_district, relays_last, schedule_with, stocked, stop,
   three_towers, tower_row, with_restocks, with_time_to_spare,
 }
-import ./tank { Tank, liter }
+import ./tank { liter }
 
 // The schedule once it has freed these liters for C on day 0.
 fn freed(district: District, runs: [(Int, List<Stop>)], liters: Int) -> Schedule {
@@ -62,16 +62,6 @@ fn least_needed(district: District, least_rank: Int, day: Int) -> Int {
     left = tower.tank.opening - (day + 2) * tower.tank.daily_burn
     max((tower.tank.reserve * liter - left).floor_div(liter) + 1, 0)
   })
-}
-
-// Fuel is all that can be short here, since every tank holds many days' worth.
-fn easy_district(seed: u64) -> District {
-  var district = with_time_to_spare(random_district(seed))
-  for edit tower in district.towers {
-    tower.tank = Tank { ..tower.tank, capacity: tower.tank.capacity + 600 }
-  }
-
-  district
 }
 
 test "if just enough comes just in time for the ranks from the top, none of them is at risk" (
