@@ -1,6 +1,6 @@
 // Finds the towers that a plan leaves at risk, and why.
 import ./plan { Plan }
-import ./priority { Chance, chances, has_time_for }
+import ./priority { Chance, chances, has_time_for, is_fuel_free }
 import ./tank { Level, Tank, plan_days, watched_days }
 
 pub table Cause | text: Str {
@@ -101,6 +101,9 @@ fn causes(plan: Plan, tower: Int, low_days: [Int]) -> List<Cause> {
     }
 
     found.push(:no_fuel)
+  } else if waits_for_restock(plan, tower, best) {
+    if not missed.is_empty() or is_hurt_by_late_start(plan, tower, best) { found.push(:no_time) }
+    found.push(:no_fuel)
   } else if not missed.is_empty() or is_worse(tank, tank.mornings(plan.deliveries(tower)), best) {
     found.push(:no_time)
   }
@@ -122,6 +125,22 @@ fn is_hurt_by_late_start(plan: Plan, tower: Int, best: [Level]) -> Bool {
   plan.district.tanker.starts_late()
     and is_worse(tank, tank.mornings(plan.deliveries(tower)[..1]), best)
     and not has_time_for(plan.district, plan.runs, tower, 0)
+}
+
+// Whether the tank is needlessly low when a restock comes, with no fuel for it on the day before.
+// Here too, a small tank may have no missed chance to show for that.
+fn waits_for_restock(plan: Plan, tower: Int, best: [Level]) -> Bool {
+  tank = plan.district.towers[tower].tank
+  mornings = tank.mornings(plan.deliveries(tower))
+  if not is_worse(tank, mornings, best) { return false }
+  for day in 1..plan_days {
+    is_waiting = plan.district.restocks[day] > 0
+      and tank.shortfall(mornings[day]) > tank.shortfall(best[day])
+      and not is_fuel_free(plan.district, plan.runs, tower, day - 1)
+    if is_waiting { return true }
+  }
+
+  false
 }
 
 fn mornings_if_filled_daily(tank: Tank) -> List<Level> {

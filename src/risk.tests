@@ -1,8 +1,8 @@
 import ./district { District, MinuteOfDay }
 import ./planner { plan_runs }
 import ./samples {
-  bad_days_if_filled_daily, crowded_district, district_of, ready_at, small_tanks, three_towers,
-  tower_row, with_tanker, with_time_to_spare,
+  bad_days_if_filled_daily, crowded_district, district_of, ready_at, small_tanks, stocked,
+  three_towers, tower_row, with_restocks, with_tanker, with_time_to_spare,
 }
 
 fn causes_in(district: District) -> List<(Int, List<Cause>)> {
@@ -94,6 +94,16 @@ fn expect_blame(district: District, short: Cause, plentiful: Cause) {
 test "if only fuel is short, it gets the blame" (seed: u64, has_small_tanks: Bool, stock: u16) {
   district = with_time_to_spare(either_district(seed, has_small_tanks))
   expect_blame(District { ..district, stock: stock % 8000 }, short: :no_fuel, plentiful: :no_time)
+}
+
+test "waiting for a restock is put down to fuel" (seed: u64, has_small_tanks: Bool) {
+  district = with_restocks(with_time_to_spare(either_district(seed, has_small_tanks)), seed)
+  expect_blame(district, short: :no_fuel, plentiful: :no_time)
+}
+
+test "a small tank that waits for a restock says so, even if it's then filled to the brim" {
+  district = stocked(district_of(["A,300,100,300,,10,10,"], "depot,A,60"), 0, [(5, 5000)])
+  expect causes_in(district) == [(0, [:small_tank, :no_fuel])]
 }
 
 test "if only time is short, it gets the blame" (
