@@ -6,6 +6,7 @@ import time
 import ./district {
   DetourMinutes, District, JobMinutes, MinuteOfDay, Restocks, Tanker, TankerLiters,
 }
+import ./order
 import ./planner
 import ./report
 import ./risk
@@ -152,7 +153,12 @@ fn report_error(exit_code: u8, message: Str) -> u8 {
 
 fn main() -> u8 {
   // The report is given the plan's whole list of risks.
-  claim before report.text(shown, listed, _) { listed == risk.all(shown) }
+  claim before report.text(shown, listed, _, _) { listed == risk.all(shown) }
+
+  // It's also given the order that those risks call for.
+  claim before report.text(shown, listed, ordered, _) {
+    ordered == order.needed(shown.district, listed)
+  }
 
   options = cli.read<Options>("diesel-runs") catch e { return cli.report(e) }
   (start, earliest) = if options.start is some(day) { (day, 0) } else { now_in_nigeria() }
@@ -167,7 +173,8 @@ fn main() -> u8 {
 
   plan = planner.plan_runs(district)
   risks = risk.all(plan)
-  io.with_stdout(add => add(report.text(plan, risks, start))) catch e {
+  to_order = order.needed(plan.district, risks)
+  io.with_stdout(add => add(report.text(plan, risks, to_order, start))) catch e {
     return report_error(3, "the plan is incomplete: {e.text()}")
   }
 

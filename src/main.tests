@@ -474,3 +474,116 @@ test "a relay leaves the early fuel that a restock can bring it in time" with sc
       == CommandResult { stdout }
   })
 }
+
+test "a short plan says what to order, and doesn't count on it" with scenarios {
+  stdout = """
+    RUNS from Thu 7 Jan 2027 to Wed 20 Jan
+
+    Run  Day        Time   Place  Liters
+      1  Thu 7 Jan  07:00  depot     311  loaded
+                    08:30  Kuje      311  needed
+                    10:00  depot       0  returned
+
+    Loaded 311 L = delivered 311 L + returned 0 L.
+    The depot has 0 L left of 311 L.
+    Order 350 L more, to be at the depot by the start of Thu 14 Jan.
+
+    TANKS, in liters
+
+    Tower  Relays for  Burn/day  Reserve  Start  Delivered  End  Low if left
+    Kuje            0        50      100    190        311    0  Fri 8 Jan
+
+    AT RISK through Thu 21 Jan
+
+    Kuje may be at or below its reserve: Fri 15 Jan to Thu 21 Jan.
+      It may run dry: Sun 17 Jan to Thu 21 Jan.
+      The depot's fuel runs out.
+
+    """
+  tower_rows = "Kuje,1000,100,190,,2.5,20,\n"
+  road_rows = "depot,Kuje,60\n"
+  with_rows(tower_rows, road_rows, () => {
+    expect run("--tanker 1000 --start 2027-01-07 --stock 311")
+      == CommandResult { exit_code: 1, stdout }
+  })
+}
+
+test "an order covers the wait for a restock that comes too late" with scenarios {
+  stdout = """
+    RUNS from Thu 7 Jan 2027 to Wed 20 Jan
+
+    Run  Day         Time   Place  Liters
+      1  Thu 7 Jan   07:00  depot     311  loaded
+                     08:30  Kuje      311  needed
+                     10:00  depot       0  returned
+
+      2  Fri 15 Jan  07:00  depot   1,000  loaded
+                     08:30  Kuje      899  350 needed + 549 top-up
+                     10:00  depot     101  returned
+
+    Loaded 1,311 L = delivered 1,210 L + returned 101 L.
+    The depot gets 311 L on Thu 7 Jan.
+    The depot gets 1,000 L on Fri 15 Jan.
+    The depot has 101 L left of 1,311 L.
+    Order 50 L more, to be at the depot by the start of Thu 14 Jan.
+
+    TANKS, in liters
+
+    Tower  Relays for  Burn/day  Reserve  Start  Delivered  End  Low if left
+    Kuje            0        50      100    190      1,210  700  Fri 8 Jan
+
+    AT RISK through Thu 21 Jan
+
+    Kuje may be at or below its reserve: Fri 15 Jan.
+      The depot's fuel runs out.
+
+    """
+  restocks = "--restock 2027-01-15:1000 --restock 2027-01-07:311"
+  tower_rows = "Kuje,1000,100,190,,2.5,20,\n"
+  road_rows = "depot,Kuje,60\n"
+  with_rows(tower_rows, road_rows, () => {
+    expect run("--tanker 1000 --start 2027-01-07 --stock 0 {restocks}")
+      == CommandResult { exit_code: 1, stdout }
+  })
+}
+
+test "a relay keeps the early fuel that no restock brings it in time" with scenarios {
+  stdout = """
+    RUNS from Thu 7 Jan 2027 to Wed 20 Jan
+
+    Run  Day         Time   Place  Liters
+      1  Thu 7 Jan   07:00  depot     622  loaded
+                     08:30  Abaji     561  needed
+                     09:20  Kwali      61  needed
+                     10:40  depot       0  returned
+
+      2  Tue 19 Jan  07:00  depot     100  loaded
+                     08:30  Abaji     100  needed
+                     10:00  depot       0  returned
+
+    Loaded 722 L = delivered 722 L + returned 0 L.
+    The depot gets 100 L on Tue 19 Jan.
+    The depot has 0 L left of 722 L.
+    Order 600 L more, to be at the depot by the start of Thu 14 Jan.
+
+    TANKS, in liters
+
+    Tower  Relays for  Burn/day  Reserve  Start  Delivered  End  Low if left
+    Abaji           1        50      100    190        661  151  Fri 8 Jan
+    Kwali           0        50      100    190         61    0  Fri 8 Jan
+
+    AT RISK through Thu 21 Jan
+
+    Kwali may be at or below its reserve: Sun 10 Jan to Thu 21 Jan.
+      It may run dry: Tue 12 Jan to Thu 21 Jan.
+      The depot's fuel runs out.
+
+    """
+  restocks = "--restock 2027-01-19:100"
+  tower_rows = "Abaji,1000,100,190,,2.5,20,Kwali\nKwali,1000,100,190,,2.5,20,\n"
+  road_rows = "depot,Abaji,60\nAbaji,Kwali,20\nKwali,depot,50\ndepot,Kwali,80\nKwali,Abaji,40\n"
+  with_rows(tower_rows, road_rows, () => {
+    expect run("--tanker 1000 --start 2027-01-07 --stock 622 {restocks}")
+      == CommandResult { exit_code: 1, stdout }
+  })
+}

@@ -2,6 +2,7 @@
 import time
 import unicode
 import zone
+import ./order { Order }
 import ./plan { Plan }
 import ./risk { Risk }
 import ./schedule { Stop }
@@ -72,6 +73,11 @@ fn fuel_totals(plan: Plan, start: time.Date) -> Text {
   text
 }
 
+fn order_line(order: Order?, start: time.Date) -> Text {
+  Order { day, liters } = order else return ""
+  "Order {liters.with_commas()} L more, to be at the depot by the start of {day_name(start, day)}.\n"
+}
+
 // Levels are rounded down and burns up, so that no tank looks safer than it is.
 fn tanks_table(plan: Plan, start: time.Date) -> Text {
   var rows: List<List<Text>> = [
@@ -115,13 +121,13 @@ fn risk_entry(plan: Plan, risk: Risk, start: time.Date) -> Text {
   text
 }
 
-pub fn text(plan: Plan, risks: [Risk], start: time.Date) -> Text {
+pub fn text(plan: Plan, risks: [Risk], order: Order?, start: time.Date) -> Text {
   tanker = plan.district.tanker
   ready = if tanker.starts_late() { " at {clock(tanker.ready_minute)}" } else { "" }
   var sections: List<Text> = [
     "RUNS from {day_name(start, 0)} {start.year}{ready} to {day_name(start, plan_days - 1)}\n",
     if plan.runs.is_empty() { "None.\n" } else { runs_table(plan, start) },
-    fuel_totals(plan, start),
+    fuel_totals(plan, start) + order_line(order, start),
     "TANKS, in liters\n",
     tanks_table(plan, start),
     "AT RISK through {day_name(start, watched_days - 1)}\n",

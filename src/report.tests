@@ -49,7 +49,8 @@ test "the printed liters add up, in each run, at each tower and in the totals" (
 test "every risk is printed, and no other tower is called at risk" (seed: u64) {
   plan = plan_runs(crowded_district(seed))
   risks = risk.all(plan)
-  warned = text(plan, risks, start).lines().filter(line => line.contains("may be at or below"))
+  warned =
+    text(plan, risks, none, start).lines().filter(line => line.contains("may be at or below"))
   expect warned.map(line => Text(line.cut(' ').0)) == risks.map(found => "T{found.tower}")
   expect risks.all(found => not found.causes.is_empty())
 }
@@ -67,7 +68,8 @@ test "no tank looks safer than it is" {
 
 test "a plan with no runs says so" {
   plan = plan_runs(three_towers(1000, 1000, 1000))
-  expect text(plan, [], start).starts_with("RUNS from Thu 7 Jan 2027 to Wed 20 Jan\n\nNone.\n")
+  expect text(plan, [], none, start)
+    .starts_with("RUNS from Thu 7 Jan 2027 to Wed 20 Jan\n\nNone.\n")
 }
 
 test purpose {

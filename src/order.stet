@@ -1,0 +1,91 @@
+// Finds what to order, by planning again with each order that might do.
+import ./district { District }
+import ./planner { plan_runs }
+import ./risk { Risk, is_listed }
+import ./tank { plan_days }
+
+// More fuel, to be at the depot by the start of this day.
+pub data Order { day: Size, liters: Size }
+
+// Like any restock, one that comes after the last day is left out.
+fn with_restock(district: District, day: Int, liters: Int) -> District {
+  var restocks = district.restocks
+  if day < plan_days { restocks[day] += liters }
+  District { ..district, restocks }
+}
+
+fn risks_in(district: District) -> List<Risk> { risk.all(plan_runs(district)) }
+
+fn incurable_risks(district: District) -> List<Risk> {
+  risks_in(District { ..district, stock: none, restocks: [0; plan_days] })
+}
+
+// Whether the district's plan has a tower at risk on a day when unlimited fuel would keep it safe.
+fn is_short(district: District, incurable: [Risk]) -> Bool {
+  has_other_risk(risks_in(district), incurable)
+}
+
+fn has_other_risk(risks: [Risk], known: [Risk]) -> Bool {
+  claim result == any found in risks {
+    any day in found.low_days { not is_listed(known, found.tower, day) }
+  }
+
+  risks.any(found => found.low_days.any(day => {
+    not known.any(other => other.tower == found.tower and other.low_days.has(day))
+  }))
+}
+
+// `risks` are those of the district's own plan.
+pub fn needed(district: District, risks: [Risk]) -> Order? {
+  // A short plan has an order, and no other plan does.
+  claim (result is not none)
+    == (district.stock is not none and has_other_risk(risks, incurable_risks(district)))
+
+  // The order is enough, and it wouldn't be with a liter less or a day later.
+  claim if result is some(order) {
+    not is_short(with_restock(district, order.day, order.liters), incurable_risks(district))
+      and is_short(with_restock(district, order.day, order.liters - 1), incurable_risks(district))
+      and is_short(with_restock(district, order.day + 1, order.liters), incurable_risks(district))
+  }
+
+  if district.stock is none or risks.is_empty() { return none }
+  incurable = incurable_risks(district)
+  if not has_other_risk(risks, incurable) { return none }
+
+  order = search(district, incurable)
+  is_exact = not is_short(with_restock(district, order.day, order.liters), incurable)
+    and is_short(with_restock(district, order.day, order.liters - 1), incurable)
+    and is_short(with_restock(district, order.day + 1, order.liters), incurable)
+  if not is_exact { panic("the search ends at an order that's just enough") }
+  order
+}
+
+fn search(district: District, incurable: [Risk]) -> Order {
+  // This would fill every tank on every day, so on the first day it's as good as no limit.
+  plenty = plan_days * district.towers.sum(tower => tower.tank.capacity) + 1
+  tightest(plenty, (day, liters) => not is_short(with_restock(district, day, liters), incurable))
+}
+
+// `plenty` has to be enough on the first day, and neither no fuel nor fuel after the last day can
+// be. In between, more or earlier fuel changes the routes, and needn't be better. So fewer liters
+// may do on a later day than plenty would.
+fn tightest(plenty: Int, is_enough: fn(Int, Int) -> Bool) -> Order {
+  var liters = plenty, day = 0
+  loop {
+    day = edge(good: day, bad: plan_days, later => is_enough(later, liters))
+    liters = edge(good: liters, bad: 0, fewer => is_enough(day, fewer))
+    if not is_enough(day + 1, liters) { return Order { day, liters } }
+    day += 1
+  }
+}
+
+// Halves the gap until a good number is next to a bad one, and returns the good one.
+fn edge(good: Int, bad: Int, is_good: fn(Int) -> Bool) -> Int {
+  var inside = good, outside = bad
+  while (inside - outside).abs() > 1 {
+    middle = (inside + outside) / 2
+    if is_good(middle) { inside = middle } else { outside = middle }
+  }
+
+  inside
+}
