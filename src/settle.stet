@@ -39,7 +39,7 @@ fn rejoin(edit schedule: Schedule, district: District, back: Move) -> Bool {
   var trial = copy schedule
   stop = Stop { tower: back.tower, liters: back.liters }
   trial.take_back(back.from, back.tower, back.liters)
-  split.free_fuel(edit trial, district, back.to, stop)
+  _ = split.free_fuel(edit trial, district, back.to, stop)
   is_joined =
     split.deliver_instead(edit trial, district, back.to, stop, schedule.deliveries(back.tower))
   if not is_joined or stop_count(trial) >= stop_count(schedule) { return false }

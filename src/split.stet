@@ -8,10 +8,13 @@ import ./urgent
 pub data Move { tower: Int, from: Int, to: Int, liters: Int }
 
 // Has the depot keep as much of `wanted` as it can for this day, and splits no delivery for more
-// than that. No tower gets less in all, or is closer to harm on any day.
-pub fn free_fuel(edit schedule: Schedule, district: District, day: Int, wanted: Stop) {
+// than that. No tower gets less in all, or is closer to harm on any day. Returns false if the
+// deliveries that can wait ran out, so that it's no use asking again for this day or an earlier
+// one.
+pub fn free_fuel(edit schedule: Schedule, district: District, day: Int, wanted: Stop) -> Bool {
   had = schedule.in_stock(district, day, wanted.liters)
-  var liters = schedule.in_stock(district, plan_days - 1, wanted.liters)
+  most = schedule.in_stock(district, plan_days - 1, wanted.liters)
+  var liters = most
   while liters > had {
     var trial = copy schedule
     for last in day..plan_days - 1 {
@@ -23,11 +26,13 @@ pub fn free_fuel(edit schedule: Schedule, district: District, day: Int, wanted: 
     freed = trial.in_stock(district, day, liters)
     if freed == liters {
       schedule = trial
-      return
+      break
     }
 
     liters = freed
   }
+
+  liters == most
 }
 
 // The `liters` of a tower's delivery on the day `from` that can wait for a restock.

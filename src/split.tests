@@ -10,7 +10,7 @@ import ./tank { liter }
 // The schedule once it has freed these liters for C on day 0.
 fn freed(district: District, runs: [(Int, List<Stop>)], liters: Int) -> Schedule {
   var schedule = schedule_with(runs)
-  free_fuel(edit schedule, district, 0, stop(2, liters))
+  _ = free_fuel(edit schedule, district, 0, stop(2, liters))
   schedule
 }
 
@@ -47,7 +47,7 @@ test "freeing fuel costs no tower a liter or a safe day" (seed: u64, day: u8, li
   district = with_restocks(crowded_district(seed), seed)
   before = relays_last(district)
   var after = copy before
-  free_fuel(edit after, district, day % 14, stop(0, liters))
+  _ = free_fuel(edit after, district, day % 14, stop(0, liters))
   expect after.in_stock(district, 0, 0) == 0
   for index, tower in district.towers {
     (had, has) = (before.deliveries(index), after.deliveries(index))

@@ -42,6 +42,7 @@ pub fn Tank.mornings(self, delivered: [Int]) -> List<Level> {
   }
 
   var levels: List<Level> = [Level { least: @opening, most: @opening }]
+  levels.reserve(delivered.size)
   for day, liters in delivered { levels.push(@next_morning(levels[day], liters)) }
   levels
 }

@@ -2,7 +2,7 @@
 import ./district { District }
 import ./schedule { Schedule, Stop }
 import ./split
-import ./tank { liter, watched_days }
+import ./tank { liter, plan_days, watched_days }
 
 // Gets all of these towers through one day before it looks at the next, so that they share a
 // shortage evenly. All that it takes from a tower that's already in the schedule is early fuel that
@@ -13,21 +13,35 @@ pub fn protect(edit schedule: Schedule, district: District, towers: [Int]) {
     tank.days_to_burn(tank.opening)
   })
 
-  has_restocks = district.restocks[1..].any(liters => liters > 0)
+  // Splitting can only free fuel for the days before the last restock, and no longer for those
+  // before `splits_from`.
+  last_restock = district.restocks.find_last_where(liters => liters > 0) else 0
+  var splits_from = 0
   for due in 1..watched_days {
+    if schedule.in_stock(district, plan_days - 1, 1) == 0 { return }
     for tower in by_urgency {
-      protect_on(edit schedule, district, tower, due, may_split: false)
-      if has_restocks {
-        protect_on(edit schedule, district, tower, due, may_split: true)
-      }
+      protect_on(edit schedule, district, tower, due, (_, _, _) => {})
+      if splits_from >= min(due, last_restock) { continue }
+      protect_on(edit schedule, district, tower, due, (edit draft, day, liters) => {
+        if not (splits_from <= day < last_restock) { return }
+        spare = draft.slots(district, day, tower).sum(slot => slot.spare)
+        wanted = Stop { tower, liters: min(liters, spare) }
+        if not split.free_fuel(edit draft, district, day, wanted) { splits_from = day + 1 }
+      })
     }
   }
 }
 
 // Brings more to a stop that's already planned if it can. A new stop goes as late as possible,
-// which leaves the early days for towers that can't wait. With `may_split`, it uses the fuel that
-// splitting other towers' deliveries can free.
-fn protect_on(edit schedule: Schedule, district: District, tower: Int, due: Int, may_split: Bool) {
+// which leaves the early days for towers that can't wait. `find_fuel` is first told each day
+// that's tried, and the liters that are wanted on it.
+fn protect_on(
+  edit schedule: Schedule,
+  district: District,
+  tower: Int,
+  due: Int,
+  find_fuel: fn(edit Schedule, Int, Int),
+) {
   tank = district.towers[tower].tank
   var delivered = schedule.deliveries(tower)
   for may_add_stop in [false, true] {
@@ -42,12 +56,7 @@ fn protect_on(edit schedule: Schedule, district: District, tower: Int, due: Int,
         if room < lacking and not tank.is_kept_running(delivered, day, due, room) { continue }
       }
 
-      if may_split {
-        spare = schedule.slots(district, day, tower).sum(slot => slot.spare)
-        wanted = Stop { tower, liters: min(min(lacking, room), spare) }
-        split.free_fuel(edit schedule, district, day, wanted)
-      }
-
+      find_fuel(edit schedule, day, min(lacking, room))
       stop = Stop { tower, liters: schedule.in_stock(district, day, min(lacking, room)) }
       if stop.liters == 0 { continue }
       if may_add_stop {
