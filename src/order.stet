@@ -16,9 +16,11 @@ fn with_restock(district: District, day: Int, liters: Int) -> District {
 
 fn risks_in(district: District) -> List<Risk> { risk.all(plan_runs(district)) }
 
-fn incurable_risks(district: District) -> List<Risk> {
-  risks_in(District { ..district, stock: none, restocks: [0; plan_days] })
+fn unlimited(district: District) -> District {
+  District { ..district, stock: none, restocks: [0; plan_days] }
 }
+
+fn incurable_risks(district: District) -> List<Risk> { risks_in(unlimited(district)) }
 
 // Whether the district's plan has a tower at risk on a day when unlimited fuel would keep it safe.
 fn is_short(district: District, incurable: [Risk]) -> Bool {
@@ -52,7 +54,10 @@ pub fn needed(district: District, risks: [Risk]) -> Order? {
   incurable = incurable_risks(district)
   if not has_other_risk(risks, incurable) { return none }
 
-  order = search(district, incurable)
+  order = tightest(plenty_for(district), (day, liters) => {
+    not is_short(with_restock(district, day, liters), incurable)
+  })
+
   is_exact = not is_short(with_restock(district, order.day, order.liters), incurable)
     and is_short(with_restock(district, order.day, order.liters - 1), incurable)
     and is_short(with_restock(district, order.day + 1, order.liters), incurable)
@@ -60,10 +65,9 @@ pub fn needed(district: District, risks: [Risk]) -> Order? {
   order
 }
 
-fn search(district: District, incurable: [Risk]) -> Order {
-  // This would fill every tank on every day, so on the first day it's as good as no limit.
-  plenty = plan_days * district.towers.sum(tower => tower.tank.capacity) + 1
-  tightest(plenty, (day, liters) => not is_short(with_restock(district, day, liters), incurable))
+// This would fill every tank on every day, so on the first day it's as good as no limit.
+fn plenty_for(district: District) -> Int {
+  plan_days * district.towers.sum(tower => tower.tank.capacity) + 1
 }
 
 // `plenty` has to be enough on the first day, and neither no fuel nor fuel after the last day can

@@ -27,6 +27,26 @@ test "an order can be for more than one restock may bring" {
   expect order_for(stocked(district, 0, [])) == Order { day: 3, liters: 1_040_000_004 }
 }
 
+// A tower that only lacked time got a second try if there was a restock, so no order was enough.
+test "a small tanker's plan with restocks has an order" {
+  rows: List<Text> = [
+    "A,1487,49,417,,4.04,24,\n",
+    "B,1344,24,904,,2.97,12,\n",
+    "C,1101,58,641,,6.12,24,E\n",
+    "D,541,2,295,,8.72,16,\n",
+    "E,515,9,150,,5.7,5,\n",
+  ]
+  var district = with_tanker(district_of(rows, "depot,A,70\nB,A,0\nC,A,14\nD,B,60\nE,C,38"), 106)
+  district.tanker.stop_minutes = 30
+  expect order_for(stocked(district, 646, [(3, 89), (7, 1471), (11, 547), (13, 1788)])) is not none
+}
+
+test "plenty on the first day gives the very plan that no limit does" (seed: u64, tanker: u8) {
+  district = with_restocks(with_tanker(random_district(seed), 50 + Int(tanker)), seed)
+  expect plan_runs(with_restock(district, 0, plenty_for(district) + district.tanker.capacity)).runs
+    == plan_runs(unlimited(district)).runs
+}
+
 test "the search finds an order that's just enough, however erratic the plans are" (seed: u64) {
   var rng = random.new(seed)
   works = List.filled_by(15, day => List.filled_by(21, liters => {

@@ -20,27 +20,37 @@ pub fn protect(edit schedule: Schedule, district: District, towers: [Int]) {
   for due in 1..watched_days {
     if schedule.in_stock(district, plan_days - 1, 1) == 0 { return }
     for tower in by_urgency {
-      protect_on(edit schedule, district, tower, due, (_, _, _) => {})
-      if splits_from >= min(due, last_restock) { continue }
-      protect_on(edit schedule, district, tower, due, (edit draft, day, liters) => {
-        if not (splits_from <= day < last_restock) { return }
-        spare = draft.slots(district, day, tower).sum(slot => slot.spare)
-        wanted = Stop { tower, liters: min(liters, spare) }
-        if not split.free_fuel(edit draft, district, day, wanted) { splits_from = day + 1 }
+      var lacks_fuel = false
+      protect_on(edit schedule, district, tower, due, (edit draft, day, wanted) => {
+        liters = draft.in_stock(district, day, wanted)
+        if liters < wanted and splits_from <= day < last_restock { lacks_fuel = true }
+        liters
+      })
+
+      // Other deliveries are only split once the fuel that's free has been tried on every day.
+      if not lacks_fuel { continue }
+      protect_on(edit schedule, district, tower, due, (edit draft, day, wanted) => {
+        if splits_from <= day < last_restock {
+          spare = draft.slots(district, day, tower).sum(slot => slot.spare)
+          stop = Stop { tower, liters: min(wanted, spare) }
+          if not split.free_fuel(edit draft, district, day, stop) { splits_from = day + 1 }
+        }
+
+        draft.in_stock(district, day, wanted)
       })
     }
   }
 }
 
 // Brings more to a stop that's already planned if it can. A new stop goes as late as possible,
-// which leaves the early days for towers that can't wait. `find_fuel` is first told each day
-// that's tried, and the liters that are wanted on it.
+// which leaves the early days for towers that can't wait. `fuel_for` is given a day and the liters
+// that are wanted on it, and returns how many can be had.
 fn protect_on(
   edit schedule: Schedule,
   district: District,
   tower: Int,
   due: Int,
-  find_fuel: fn(edit Schedule, Int, Int),
+  fuel_for: fn(edit Schedule, Int, Int) -> Int,
 ) {
   tank = district.towers[tower].tank
   var delivered = schedule.deliveries(tower)
@@ -56,8 +66,7 @@ fn protect_on(
         if room < lacking and not tank.is_kept_running(delivered, day, due, room) { continue }
       }
 
-      find_fuel(edit schedule, day, min(lacking, room))
-      stop = Stop { tower, liters: schedule.in_stock(district, day, min(lacking, room)) }
+      stop = Stop { tower, liters: fuel_for(edit schedule, day, min(lacking, room)) }
       if stop.liters == 0 { continue }
       if may_add_stop {
         squeeze_in(edit schedule, district, day, stop)
