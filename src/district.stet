@@ -41,7 +41,17 @@ pub data District {
 pub fn District.rank(self, tower: Int) -> Int { @towers[tower].behind.size }
 
 // All the fuel that has reached the depot by the start of this day, or none if there's no limit.
-pub fn District.supply(self, day: Int) -> Int? { (try @stock) + @restocks[..day + 1].sum() }
+pub fn District.supply(self, day: Int) -> Int? {
+  claim if @stock is some(stock) {
+    result is some(liters) and liters == stock + @restocked_by(day)
+  }
+
+  (try @stock) + @restocks[..day + 1].sum()
+}
+
+pub spec fn District.restocked_by(self, day: Int) -> Int {
+  if 0 <= day < plan_days { @restocks[..day + 1].sum() } else { 0 }
+}
 
 // Whether this is the last day before a restock, or of the plan. The depot is at its lowest on
 // these days, so fuel that isn't missed on any of them isn't missed at all.

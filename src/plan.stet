@@ -20,9 +20,7 @@ pub type Plan { pub readonly district: District, pub readonly runs: List<Run> }
   claim if @district.stock is some(stock) {
     every at, run in @runs {
       run.loaded
-        <= stock
-          + @district.restocks.first_items(run.day + 1).sum()
-          - @runs[..at].sum(r => r.loaded - r.returned)
+        <= stock + @district.restocked_by(run.day) - @runs[..at].sum(r => r.loaded - r.returned)
     }
   }
   // No tank is overfilled.

@@ -1,6 +1,6 @@
 // Puts the planner's stages together.
 import ./district { District }
-import ./give_way { first_passed_over, give_way }
+import ./give_way { first_passed_over, give_way, split_for_waiting }
 import ./plan { Plan }
 import ./rescue { rescue_first }
 import ./schedule { Schedule }
@@ -112,7 +112,8 @@ pub fn plan_runs(district: District) -> Plan {
     rescue_first(edit schedule, district)
 
     // A stop's new day, or a run's new order, may have made time for another stop.
-    if first_passed_over(schedule, district, towers) is none { break }
+    if first_passed_over(schedule, district, towers) is not none { continue }
+    if not split_for_waiting(edit schedule, district, towers) { break }
   }
 
   top_up(edit schedule, district)

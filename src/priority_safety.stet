@@ -2,8 +2,8 @@
 import ./plan { Plan }
 import ./priority { passed_over }
 import ./priority_terms {
-  comes_between, fits_in_day, has_rival, is_all_rivals, is_plainly_reachable, is_rival,
-  is_same_stock, is_short, least_on, most_on, needed_at, needed_each_day, shares_load,
+  comes_between, fits_in_day, has_rival, has_rival_fuel, is_all_rivals, is_plainly_reachable,
+  is_rival, is_same_stock, is_short, least_on, most_on, needed_at, needed_each_day, shares_load,
 }
 import ./tank { Tank, plan_days }
 import ./timetable { Run, liters_at }
@@ -37,6 +37,11 @@ pub proof fn short_relay_shares_no_load(plan: Plan, relay: Int, run: Run) {
       and has_rival(district, plan.runs, relay, run.day)
       and is_same_stock(district, run.day, run.day)
       and is_plainly_reachable(district, plan.runs, relay, run.day)
+  }
+
+  prove 0 <= run.day < plan_days and needed_each_day(plan.runs, relay)[run.day] > 0
+  prove if any visit in run.visits { is_rival(district, relay, visit.stop) } {
+    has_rival_fuel(district, plan.runs, relay, needed_each_day(plan.runs, relay), run.day)
   }
 }
 

@@ -1,9 +1,11 @@
 import random
 import ./planner { plan_runs }
+import ./priority { chances }
 import ./risk
+import ./schedule { Route }
 import ./samples {
-  crowded_district, district_of, easy_district, relays_last, schedule_with, stocked, stop,
-  three_towers, tower_row, with_restocks, with_time_to_spare,
+  crowded_district, district_of, easy_district, random_district, relays_last, schedule_with,
+  stocked, stop, three_towers, tower_row, with_restocks, with_time_to_spare,
 }
 import ./tank { liter }
 
@@ -77,4 +79,37 @@ test "if just enough comes just in time for the ranks from the top, none of them
   for found in risk.all(plan_runs(district)) {
     expect found.low_days == [0] or district.rank(found.tower) < least_rank
   }
+}
+
+fn expect_no_fuel_could_wait(seed: u64, is_crowded: Bool) {
+  district =
+    with_restocks(if is_crowded { crowded_district(seed) } else { random_district(seed) }, seed)
+  runs = plan_runs(district).runs
+  for tower in 0..district.towers.size {
+    // The tower has a right to the time and the fuel of every top-up and every lower rank.
+    var kept = Schedule()
+    for run in runs {
+      stops = run.visits
+        .map(visit => stop(visit.stop.tower, visit.stop.needed()))
+        .filter(other => other.liters > 0 and district.rank(other.tower) >= district.rank(tower))
+      if not stops.is_empty() { kept.days[run.day].push(Route { stops }) }
+    }
+
+    for chance in chances(district, runs, tower).filter(chance => chance.has_time) {
+      _ = free_fuel(edit kept, district, chance.need.day, stop(tower, 1))
+      expect kept.in_stock(district, chance.need.day, 1) == 0
+    }
+  }
+}
+
+test "no tower is left at risk while another has early fuel that could wait" (
+  seed: u64,
+  is_crowded: Bool,
+) {
+  expect_no_fuel_could_wait(seed, is_crowded)
+}
+
+test "a split is still made if the time for it only comes free later" {
+  expect_no_fuel_could_wait(16727572083335252141, is_crowded: false)
+  expect_no_fuel_could_wait(each(3694, 6646, 7736), is_crowded: true)
 }
