@@ -1,4 +1,5 @@
 // Finds what to order, by planning again with each order that might do.
+import parallel
 import ./district { District }
 import ./planner { plan_runs }
 import ./risk { Risk, is_listed }
@@ -54,14 +55,20 @@ pub fn needed(district: District, risks: [Risk]) -> Order? {
   incurable = incurable_risks(district)
   if not has_other_risk(risks, incurable) { return none }
 
-  order = tightest(plenty_for(district), (day, liters) => {
-    not is_short(with_restock(district, day, liters), incurable)
-  })
+  order = tightest(
+    plenty_for(district),
+    (day, liters) => not is_short(with_restock(district, day, liters), incurable),
+    (day, liters) => part_needed(district, day, liters),
+  )
 
-  is_exact = not is_short(with_restock(district, order.day, order.liters), incurable)
-    and is_short(with_restock(district, order.day, order.liters - 1), incurable)
-    and is_short(with_restock(district, order.day + 1, order.liters), incurable)
-  if not is_exact { panic("the search ends at an order that's just enough") }
+  Order { day, liters } = order
+  trials = [(day, liters), (day, liters - 1), (day + 1, liters)]
+  short =
+    parallel.map(trials, trial => is_short(with_restock(district, trial.0, trial.1), incurable))
+  if short[0] or not short[1] or not short[2] {
+    panic("the search ends at an order that's just enough")
+  }
+
   order
 }
 
@@ -70,25 +77,55 @@ fn plenty_for(district: District) -> Int {
   plan_days * district.towers.sum(tower => tower.tank.capacity) + 1
 }
 
+// How much of this restock the plan that has it really needs, which is often just enough.
+fn part_needed(district: District, day: Int, liters: Int) -> Int {
+  var used = 0, lacking = 0
+  for run in plan_runs(with_restock(district, day, liters)).runs {
+    used += run.visits.sum(visit => visit.stop.needed())
+    if district.supply(run.day) is some(supply) { lacking = max(lacking, used - supply) }
+  }
+
+  lacking
+}
+
 // `plenty` has to be enough on the first day, and neither no fuel nor fuel after the last day can
 // be. In between, more or earlier fuel changes the routes, and needn't be better. So fewer liters
 // may do on a later day than plenty would.
-fn tightest(plenty: Int, is_enough: fn(Int, Int) -> Bool) -> Order {
+fn tightest(
+  plenty: Int,
+  is_enough: pure fn(Int, Int) -> Bool,
+  guess: fn(Int, Int) -> Int,
+) -> Order {
   var liters = plenty, day = 0
   loop {
-    day = edge(good: day, bad: plan_days, later => is_enough(later, liters))
-    liters = edge(good: liters, bad: 0, fewer => is_enough(day, fewer))
+    day = edge(good: day, bad: plan_days, likely: [], later => is_enough(later, liters))
+    near = guess(day, liters)
+    liters =
+      edge(good: liters, bad: 0, likely: [near - 1, near, 2 * near], fewer => is_enough(day, fewer))
     if not is_enough(day + 1, liters) { return Order { day, liters } }
     day += 1
   }
 }
 
-// Halves the gap until a good number is next to a bad one, and returns the good one.
-fn edge(good: Int, bad: Int, is_good: fn(Int) -> Bool) -> Int {
-  var inside = good, outside = bad
+// Narrows the gap until a good number is next to a bad one, and returns the good one. Each try is a
+// whole plan, so it makes three at a time, and begins with the `likely` ones.
+fn edge(good: Int, bad: Int, likely: [Int], is_good: pure fn(Int) -> Bool) -> Int {
+  var inside = good, outside = bad, next = copy likely
   while (inside - outside).abs() > 1 {
-    middle = (inside + outside) / 2
-    if is_good(middle) { inside = middle } else { outside = middle }
+    var tries = next
+      .filter(number => min(inside, outside) < number < max(inside, outside))
+      .sorted_by(number => (number - outside).abs())
+    tries.dedup()
+    for at, passes in parallel.map(tries, is_good) {
+      if passes {
+        inside = tries[at]
+        break
+      }
+
+      outside = tries[at]
+    }
+
+    next = [1, 2, 3].map(quarters => inside + (outside - inside) * quarters / 4)
   }
 
   inside

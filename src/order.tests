@@ -53,7 +53,7 @@ test "the search finds an order that's just enough, however erratic the plans ar
     (day, liters) == (0, 20) or (day < 14 and liters > 0 and rng.below(2) == 0)
   }))
 
-  Order { day, liters } = tightest(20, (on, amount) => works[on][amount])
+  Order { day, liters } = tightest(20, (on, amount) => works[on][amount], (_, _) => rng.below(30))
   expect works[day][liters] and not works[day][liters - 1] and not works[day + 1][liters]
 }
 

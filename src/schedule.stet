@@ -116,6 +116,7 @@ pub fn Schedule.in_stock(self, district: District, day: Int, wanted: Int) -> Int
 
 // The same, for fuel that's only missing from the depot until the day `until`.
 pub fn Schedule.in_stock_until(self, district: District, day: Int, until: Int, wanted: Int) -> Int {
+  if district.stock is none { return wanted }
   var liters = wanted
   for later in day..until {
     if district.is_low_point(later) and @left_after(district, later) is some(left) {
