@@ -7,12 +7,16 @@ import ./tank { plan_days }
 
 // No tower gets less in all, or is closer to harm on any day.
 pub fn settle_splits(edit schedule: Schedule, district: District) {
+  // A plan that needs none of the later restocks has split nothing for them.
+  left = schedule.left_after(district, plan_days - 1) else return
+  if left >= district.restocks[1..].sum() { return }
+
   // This ends, because each change saves a stop, or else makes a delivery later.
   loop {
     before = copy schedule
     for tower in 0..district.towers.size {
       for day in 0..plan_days {
-        back = later_part(schedule, district, tower, day) else continue
+        back = later_part(schedule, tower, day) else continue
         if not rejoin(edit schedule, district, back) { delay(edit schedule, district, back) }
       }
     }
@@ -21,16 +25,11 @@ pub fn settle_splits(edit schedule: Schedule, district: District) {
   }
 }
 
-// If the tower has a delivery on this day, and its next is after a restock that the plan counts on,
-// this is the move that would join them.
-fn later_part(schedule: Schedule, district: District, tower: Int, day: Int) -> Move? {
-  supply = try district.supply(day)
-  restocked = (try district.supply(plan_days - 1)) - supply
-  if restocked <= try schedule.left_after(district, plan_days - 1) { return none }
-
+// The move that would join the tower's next delivery to the one on this day.
+fn later_part(schedule: Schedule, tower: Int, day: Int) -> Move? {
   delivered = schedule.deliveries(tower)
+  if delivered[day] == 0 { return none }
   later = try split.next_delivery(delivered, day)
-  if delivered[day] == 0 or district.supply(later) == supply { return none }
   Move { tower, from: later, to: day, liters: delivered[later] }
 }
 

@@ -34,9 +34,7 @@ test "a plan that doesn't count on the restock is left as it is" {
     == schedule_with(runs)
 }
 
-test "with time and room to spare, a tower has a second stop only for fuel, and on its last day" (
-  seed: u64,
-) {
+fn expect_only_needed_splits(seed: u64) {
   var district = with_restocks(easy_district(seed), seed)
   district.tanker.capacity = 100_000
   for edit tower in district.towers { tower.tank.capacity = 100_000 }
@@ -55,4 +53,14 @@ test "with time and room to spare, a tower has a second stop only for fuel, and 
       expect tower.tank.is_at_risk(tower.tank.mornings(needed[..later] + [0])[later + 1])
     }
   }
+}
+
+test "with time and room to spare, a tower has a second stop only for fuel, and on its last day" (
+  seed: u64,
+) {
+  expect_only_needed_splits(seed)
+}
+
+test "a split is undone even if the restock that it waits for turns out not to be needed" {
+  expect_only_needed_splits(6164381138433103191)
 }
