@@ -1,6 +1,6 @@
 #!/bin/sh
 # Plans for 1,000 towers, far more than one tanker can serve, and audits what's printed. It does
-# that with a whole first day, and with a late start.
+# that with a whole first day, with a late start, and with a restock that calls for an order.
 set -eu
 
 awk 'BEGIN {
@@ -19,18 +19,22 @@ awk 'BEGIN {
   }
 }' > roads.csv
 
-for ready in 07:00 13:00; do
+for options in '07:00 60000' '13:00 60000' '07:00 20000 --restock 2027-01-14:40000'; do
+  set -- $options
+  ready=$1 stock=$2
+  shift 2
   code=0
-  timeout 50 "$PROGRAM" towers.csv roads.csv --tanker 5000 --stock 60000 --start 2027-01-07 \
-    --ready $ready > plan || code=$?
+  timeout 50 "$PROGRAM" towers.csv roads.csv --tanker 5000 --stock $stock --start 2027-01-07 \
+    --ready $ready "$@" > plan || code=$?
   [ "$code" = 1 ] || { echo "expected exit code 1, but got $code"; exit 1; }
 
-  tr -d , < plan | awk -v ready=$ready '
+  tr -d , < plan | awk -v ready=$ready -v stock=$stock '
     function fail(why) { print why ": " $0; failed = 1 }
     $NF == "loaded" {
       runs++; on_board = $(NF - 1)
       if ($(NF - 3) < "07:00") fail("before daylight")
       if ($3 == 7 && $5 < ready) fail("before the tanker is ready")
+      if (delivered + on_board > ($3 < 14 ? stock : 60000)) fail("not at the depot")
     }
     $1 ~ /^..:..$/ && $2 != "depot" { on_board -= $3; delivered += $3 }
     $NF == "returned" {
@@ -41,3 +45,5 @@ for ready in 07:00 13:00; do
     END { exit failed || runs < 14 || tanks != 1000 || delivered > 60000 }
   '
 done
+
+grep -q '^Order ' plan
