@@ -18,12 +18,11 @@ The plan begins:
                      08:30  Gwagwalada     500  476 needed + 24 top-up
                      09:20  Kwali          393  needed
 
-Add `--stock 2000` to see a shortage, in which the relays are protected and four other towers aren't.
-
 | Option | Meaning | Default |
 |-|-|-|
 | `--tanker LITERS` | what the tanker holds | required |
-| `--stock LITERS` | what the depot has for the two weeks | no limit |
+| `--stock LITERS` | what the depot starts with | no limit |
+| `--restock YYYY-MM-DD:LITERS` | more fuel, from the start of that day | none |
 | `--start YYYY-MM-DD` | the first day | today in Nigeria |
 | `--ready HH:MM` | the earliest that loading can begin on the first day | see below |
 | `--daylight HH:MM-HH:MM` | when the tanker may work, including loading | 07:00-18:00 |
@@ -40,6 +39,54 @@ may be none. The plan covers the same days, and the tanks still burn for the who
 
 The exit code is 0 if every tower is safe, 1 if any is at risk, 2 for a mistake in the input, and 3 if
 the plan couldn't be written.
+
+## Restocks, and what to order
+
+Add `--stock 2000` to the example to see a shortage. The relays are protected, four other towers
+aren't, and the plan says what to order:
+
+    Loaded 2,000 L = delivered 2,000 L + returned 0 L.
+    The depot has 0 L left of 2,000 L.
+    Order 1,115 L more, to be at the depot by the start of Sun 17 Jan.
+
+The printed runs don't count on the order, and leave three towers at risk before it comes. So **plan
+again before the first run,** here with `--stock 2000 --restock 2027-01-17:1115`. Now the relays
+Gwagwalada and Kwali leave some of the early fuel to the others, and no tower is at risk:
+
+    Run  Day         Time   Place       Liters
+      1  Fri 8 Jan   07:00  depot        2,000  loaded
+                     08:30  Gwagwalada     207  needed
+                     09:20  Kwali          347  needed
+                     10:10  Yangoji        255  needed
+                     11:15  Abaji          507  needed
+                     12:55  Rubochi        511  needed
+                     15:15  Kuje           173  needed
+                     16:30  depot            0  returned
+
+      2  Sun 17 Jan  07:00  depot        1,115  loaded
+                     09:00  Dobi           139  needed
+                     10:00  Gwagwalada     269  needed
+                     11:10  Yangoji        192  needed
+                     12:15  Abaji          229  needed
+                     13:55  Rubochi        240  needed
+                     17:00  depot           46  returned
+
+      3  Wed 20 Jan  07:00  depot           46  loaded
+                     08:50  Kwali           46  needed
+                     10:40  depot            0  returned
+
+    Loaded 3,161 L = delivered 3,115 L + returned 46 L.
+    The depot gets 1,115 L on Sun 17 Jan.
+    The depot has 0 L left of 3,115 L.
+
+- `--restock` needs `--stock`, and may be given many times, in any order. Each is whole liters, from 1
+  to a billion, and those of one day add up. One before the first day is refused, and one after the
+  last is left out.
+- A plan is *short* if it has a tower at risk on a day when the plan without `--stock` keeps it safe.
+  Only a short plan has an order. With the order as one more restock the plan isn't short, and with a
+  liter less or a day later it still is.
+- That holds for the same sheets and options. If you leave out `--start`, give `--ready`, or the
+  clock moves on between the two plans.
 
 ## The two sheets
 
@@ -77,14 +124,16 @@ All of this takes the readings, burn rates, outage hours and road times as true.
 **Checked on every run.** The program stops and prints no plan unless all of these hold, and it's
 proved that no plan gets past the check. That the planner always passes it is only tested.
 - Liters loaded equal liters delivered plus liters returned. No load is more than the tanker holds or
-  the depot has.
+  the depot has at that moment, so no liter is loaded before it has come.
 - Each day's deliveries fit in the tank.
 - Each run's start and end are within daylight, no run starts before the tanker is ready, and no two
   runs overlap.
 - A relay outranks every tower behind it, and no tower at risk is passed over. That is, even with every
   top-up and every stop at a lower rank given up, one more stop or run couldn't bring it more fuel
   before a day when it's at risk. This leaves out the stops that NOTES.md says aren't made, for a
-  tank that's nearly full or very small. It doesn't try moving the stops of an equal or higher rank.
+  tank that's nearly full or very small. It doesn't try moving the stops of an equal or higher rank,
+  so splitting their deliveries is only tested.
+- With the order as one more restock the plan isn't short, and with a liter less or a day later it is.
 
 **Proved,** of every plan that passes the check:
 - Each arrival and each return allows exactly for the loading, the stops and the drives before it, so
@@ -93,6 +142,7 @@ proved that no plan gets past the check. That the planner always passes it is on
 - On a day that isn't in the list of risks, a tank stays above its reserve. On a day that is, some
   timing of the outages takes it to its reserve. The list has no other towers and none twice, and it's
   the one that the report is given.
+- With `--stock`, the report is given an order exactly when the plan is short.
 - Topping up adds no run, and leaves every needed stop in its run, in its order and with its liters.
 - Say that a tower can be reached, can hold over two days' fuel above its reserve, and is at risk
   tomorrow. Then these two hold, and the rest of the check on passing over is only tested.
@@ -100,8 +150,8 @@ proved that no plan gets past the check. That the planner always passes it is on
     nothing for the towers behind it.
   - Say too that it has room for half a day's fuel, that its round trip fits in the daylight that's
     left today once the tanker is ready, and that today the tanker is idle, or only serves the towers
-    behind it and top-ups. Then the plan has no top-up, no fuel for those towers, and no needed fuel
-    for this one on a later day.
+    behind it and top-ups. Then, until the next restock after today, the plan has no top-up, no fuel
+    for those towers, and no needed fuel for this one on a later day.
 
 **Only tested,** on examples and on random districts:
 - With enough fuel and time, and a whole first day, no tank is low or dry on more days than if it were
@@ -109,6 +159,9 @@ proved that no plan gets past the check. That the planner always passes it is on
   first day.
 - A relay is at risk no sooner, and on no more days, than if no lower tower needed anything. But one
   that would run dry even then can, rarely, have other bad days and a few more of them.
+- No tower is left at risk while another has early fuel that a restock could bring it in time, if the
+  tanker has time for both stops. With time and room to spare, a delivery is only split for lack of
+  fuel, and its later part comes on the last day that's in time.
 - When only fuel is short, or only time, that's the reason given for a risk. Time is also named if a
   late start leaves a tank low or dry on the second day.
 - The order of stops within a day, and which towers get top-ups.
@@ -117,4 +170,6 @@ proved that no plan gets past the check. That the planner always passes it is on
   dry, the other reasons for a risk, the printing and the exit codes.
 
 The planner looks for short routes, and may miss the shortest. When even one day is nearly full, it may
-leave a tower at risk that a perfect plan would save. A thousand towers take about a second.
+leave a tower at risk that a perfect plan would save. A thousand towers take about a second. Finding
+an order takes dozens of plans, so a short plan of 300 towers takes a few seconds, and longer if its
+relays form very long chains.
