@@ -40,9 +40,6 @@ pub proof fn short_relay_shares_no_load(plan: Plan, relay: Int, run: Run) {
   }
 
   prove 0 <= run.day < plan_days and needed_each_day(plan.runs, relay)[run.day] > 0
-  prove if any visit in run.visits { is_rival(district, relay, visit.stop) } {
-    has_rival_fuel(district, plan.runs, relay, needed_each_day(plan.runs, relay), run.day)
-  }
 }
 
 // If a tower is left short on a day when the tanker is idle, or only serves the towers behind it
