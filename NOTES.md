@@ -18,7 +18,7 @@ None.
 - A delivery is only split for another tower if that costs its own tower no safe day. If several could be, one that needs no extra stop goes first, then the one that can spare the most, and then the lowest rank.
 - The later part of a split delivery waits for its last day even if an earlier run passes by, so it can get a run of its own.
 - If the tanker has no time for the later part of a split delivery on the last day that's in time, it comes on the latest day that has.
-- Whether a tower would be safe with no limit on the stock is judged by the plan that's printed without `--stock`. If time is short too, an order can therefore change which towers are at risk without making them fewer.
+- Whether a tower would be safe with no limit on the stock is judged by the plan that's printed without `--stock`. If time is short too, an order can therefore change which towers are at risk without making them fewer, and a plan can have an order though its risks are all put down to time.
 - An order is made as late as it can be, and then as small. If time is short too, a quite different one may also do, though not one of a liter less or a day later. One of over a billion liters has to be given as several restocks of that day.
 - There's one tanker, which may run on every day of the week, and several times a day.
 - The worst timing of the outages is assumed, both ways. The whole outage may come before the tanker, so a delivery only protects the days after it. It may also come after the tanker, so a delivery has to fit on top of the morning's level.
