@@ -11,8 +11,11 @@ None.
 5. A tower that may reach its reserve is always listed as at risk, even if that only comes of a late start.
 6. A top-up never takes fuel or time that a tower needs, before a restock or after it.
 7. Planning again with the order as one more restock leaves no tower at risk on a day when unlimited fuel would keep it safe.
+8. No minute of the driver's break is counted as loading, driving or time at a tower.
 
 ## Other rules that a user would notice
+- The break doesn't make the day longer. A run that it would push past the end of daylight isn't made, so a break can change the runs, the risks and the order, and not only the times.
+- A break may be partly or wholly outside the daylight hours, and only the part inside them takes any time. One that covers them all leaves no runs.
 - A restock on the first day is planned for just as if it were part of the stock.
 - A restock that's dated after the last day still has to be well formed, and still needs `--stock`.
 - A delivery is only split for another tower if that costs its own tower no safe day. If several could be, one that needs no extra stop goes first, then the one that can spare the most, and then the lowest rank.
@@ -36,7 +39,7 @@ None.
 - Spare fuel first fills the tanks that are already on a run, and then nearby ones, with relays first in both. An extra stop has to bring at least a quarter of the tank, and no run is made just for top-ups.
 - A tower that's at risk on the day of its delivery is visited as early as that day's runs allow, and no extra stop is put before it.
 - A tank that's nearly full gets no stop for less than half a day's fuel, unless that keeps it above its reserve or keeps it from running dry.
-- A risk is put down to fuel if the depot has none, or none yet, for a delivery that the tower could use, and to time if the tanker couldn't have made one. Either or both can be named, even for a tank that's too small. A late start counts as a lack of time, but whether a round trip fits in the daylight hours is judged by a whole day.
+- A risk is put down to fuel if the depot has none, or none yet, for a delivery that the tower could use, and to time if the tanker couldn't have made one. Either or both can be named, even for a tank that's too small. A late start counts as a lack of time, but whether a round trip fits in the daylight hours is judged by a whole day, less the break.
 - A tower that's out of reach is only listed if its tank is at risk.
 - A row is skipped if all the columns that are read are blank, even if another column has a remark.
 - Names ignore case, and can't have a semicolon. No tower can be named depot.
