@@ -10,6 +10,9 @@ pub type JobMinutes = Int where 1 <= it <= minutes_per_day
 pub type DetourMinutes = Int where 0 <= it <= minutes_per_day
 pub type TankerLiters = Int where 1 <= it <= max_liters
 
+// The driver stops work at `begins` on every day, and goes on at `ends`.
+pub data Break { begins: MinuteOfDay, ends: MinuteOfDay } where begins < ends
+
 pub data Tanker {
   capacity: TankerLiters,
   first_minute: MinuteOfDay,
@@ -18,6 +21,7 @@ pub data Tanker {
   load_minutes: JobMinutes,       // at the depot, before each run
   stop_minutes: JobMinutes,       // at each tower
   nearby_minutes: DetourMinutes,  // the most driving that a top-up may add
+  driver_break: Break? = none,
 }
 
 // The liters that reach the depot by the start of each day, since the day before.
@@ -59,7 +63,42 @@ pub fn District.is_low_point(self, day: Int) -> Bool {
   day == plan_days - 1 or @restocks[day + 1] > 0
 }
 
-pub fn Tanker.daylight_minutes(self) -> Int { @last_minute - @first_minute }
+// Whether the minute that begins at this time is part of the break.
+pub spec fn Tanker.is_break(self, minute: Int) -> Bool {
+  @driver_break is some(pause) and pause.begins <= minute < pause.ends
+}
+
+// Counts the minutes between two times, one by one, and leaves out those of the break.
+pub spec fn Tanker.minutes_worked(self, from: Int, to: Int) -> Int {
+  if to <= from { return 0 }
+  @minutes_worked(from, to - 1) + if @is_break(to - 1) { 0 } else { 1 }
+}
+
+// The first time, from this one on, at which the driver isn't on the break.
+pub fn Tanker.next_start(self, minute: Int) -> Int {
+  pause = @driver_break else return minute
+  if pause.begins <= minute < pause.ends { pause.ends } else { minute }
+}
+
+// When this much work is done, if it pauses for the break.
+pub fn Tanker.done_at(self, from: Int, minutes: Int) -> Int {
+  require minutes > 0
+
+  starts = @next_start(from)
+  done = starts + minutes
+  pause = @driver_break else return done
+  if starts < pause.begins < done { done + pause.ends - pause.begins } else { done }
+}
+
+// The time for work from this minute until dark.
+fn Tanker.minutes_left(self, from: Int) -> Int {
+  left = max(@last_minute - from, 0)
+  pause = @driver_break else return left
+  left - max(min(pause.ends, @last_minute) - max(pause.begins, from), 0)
+}
+
+// The time for work in a whole day.
+pub fn Tanker.daylight_minutes(self) -> Int { @minutes_left(@first_minute) }
 
 // Whether some of the first day's daylight is gone before the tanker is ready.
 pub fn Tanker.starts_late(self) -> Bool { @ready_minute > @first_minute }
@@ -69,11 +108,9 @@ pub fn Tanker.first_minute_on(self, day: Int) -> Int {
 }
 
 // A day has none if the tanker is only ready after dark.
-pub fn Tanker.working_minutes(self, day: Int) -> Int {
-  max(@last_minute - @first_minute_on(day), 0)
-}
+pub fn Tanker.working_minutes(self, day: Int) -> Int { @minutes_left(@first_minute_on(day)) }
 
-// How long a run to just this tower takes, or none if no road leads there.
+// The minutes of work in a run to just this tower, or none if no road leads there.
 pub fn District.round_trip_minutes(self, tower: Int) -> Int? {
   if not @roads.is_connected(tower) { return none }
   driving = @roads.drive(:depot, :tower(tower)) + @roads.drive(:tower(tower), :depot)

@@ -25,7 +25,7 @@ pub type Plan { pub readonly district: District, pub readonly runs: List<Run> }
   }
   // No tank is overfilled.
   claim every index, tower in @district.towers { tower.tank.holds(deliveries_by(@runs, index)) }
-  // A run's times allow for its loading, its stops and every drive.
+  // A run's times allow for its loading, its stops, every drive and the driver's break.
   claim every run in @runs { run.follows_roads(@district) }
   // Runs stay within daylight.
   claim every run in @runs {

@@ -4,7 +4,8 @@ import ./risk
 import ./roads { Site }
 import ./samples {
   bad_days_if_filled_daily, crowded_district, district_of, far_relay, random_district, ready_at,
-  schedule_with, small_tanks, stop, tower_row, with_restocks, with_tanker, with_time_to_spare,
+  schedule_with, small_tanks, stop, tower_row, with_break, with_restocks, with_tanker,
+  with_time_to_spare,
 }
 import ./tank { Tank, liter }
 
@@ -51,6 +52,14 @@ test "short fuel goes down a chain of relays in order, even if the last tower is
 test "when a day has time for one tower, the relay gets it" {
   rows = [tower_row("B", 110), tower_row("A", 160, "B")]
   runs = plan_runs(district_of(rows, "depot,A,200\ndepot,B,200")).runs
+  expect runs.map(run => (run.day, run.visits[0].stop.tower)) == [(0, 1), (1, 0)]
+}
+
+test "the time that the break takes comes from the tower behind a relay" {
+  rows = [tower_row("B", 160), tower_row("A", 190, "B")]
+  district = district_of(rows, "depot,A,140\ndepot,B,140")
+  expect risk.all(plan_runs(district)).is_empty()
+  runs = plan_runs(with_break(district, 13 * 60, 14 * 60)).runs
   expect runs.map(run => (run.day, run.visits[0].stop.tower)) == [(0, 1), (1, 0)]
 }
 

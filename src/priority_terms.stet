@@ -69,11 +69,13 @@ pub spec fn is_plainly_reachable(district: District, runs: [Run], relay: Int, da
     })
 }
 
-// Whether a round trip fits in the daylight that's left on this day once the tanker is ready.
+// Whether a round trip fits in the daylight that's left on this day once the tanker is ready, apart
+// from the break.
 pub spec fn fits_in_day(district: District, tower: Int, day: Int) -> Bool {
   tanker = district.tanker
   begins = max(tanker.first_minute, if day == 0 { tanker.ready_minute } else { 0 })
-  spare = tanker.last_minute - begins - tanker.load_minutes - tanker.stop_minutes
+  spare =
+    tanker.minutes_worked(begins, tanker.last_minute) - tanker.load_minutes - tanker.stop_minutes
   any there: Int {
     any back: Int {
       district.roads.takes(:depot, :tower(tower), there)

@@ -2,7 +2,7 @@ import ./district { District, MinuteOfDay }
 import ./planner { plan_runs }
 import ./samples {
   bad_days_if_filled_daily, crowded_district, district_of, ready_at, small_tanks, stocked,
-  three_towers, tower_row, with_restocks, with_tanker, with_time_to_spare,
+  three_towers, tower_row, with_break, with_restocks, with_tanker, with_time_to_spare,
 }
 
 fn causes_in(district: District) -> List<(Int, List<Cause>)> {
@@ -40,6 +40,21 @@ test "a late start is a lack of time, and a round trip is still judged by a whol
   district = district_of(rows, "depot,A,60\ndepot,B,60\ndepot,C,306")
   expect causes_in(ready_at(district, each(16 * 60, 18 * 60, 23 * 60)))
     == [(1, [:already_low, :no_time]), (0, [:no_time]), (2, [:too_far])]
+}
+
+test "a round trip has to fit in a day less its break" {
+  district = district_of([tower_row("A", 190)], "depot,A,275")
+  expect causes_in(with_break(district, 13 * 60, 14 * 60)).is_empty()
+  expect causes_in(with_break(district, 13 * 60, 14 * 60 + 1)) == [(0, [:too_far])]
+  expect causes_in(with_break(district, 0, 8 * 60)).is_empty()
+  expect causes_in(with_break(district, 17 * 60, 23 * 60)).is_empty()
+  expect causes_in(with_break(district, 0, 23 * 60)) == [(0, [:too_far])]
+}
+
+test "a break in what's left of the first day can leave no time for a run" {
+  district = ready_at(three_towers(190, 1000, 1000), 15 * 60)
+  expect causes_in(with_break(district, 13 * 60, 15 * 60 + 10)).is_empty()
+  expect causes_in(with_break(district, 13 * 60, 15 * 60 + 11)) == [(0, [:no_time])]
 }
 
 test "a small tank that runs dry for a late start says so, even if the fuel runs out later" {

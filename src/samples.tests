@@ -1,7 +1,7 @@
 // Small districts for the tests of several modules.
 import random
 import time
-import ./district { District, MinuteOfDay, Tanker, TankerLiters }
+import ./district { Break, District, MinuteOfDay, Tanker, TankerLiters }
 import ./roads
 import ./schedule { Route, Schedule, Stop }
 import ./tank { Liters, Tank, liter }
@@ -136,6 +136,13 @@ pub fn with_tanker(district: District, liters: TankerLiters) -> District {
 
 pub fn ready_at(district: District, minute: MinuteOfDay) -> District {
   District { ..district, tanker: Tanker { ..district.tanker, ready_minute: minute } }
+}
+
+pub fn with_break(district: District, begins: MinuteOfDay, ends: MinuteOfDay) -> District {
+  District {
+    ..district,
+    tanker: Tanker { ..district.tanker, driver_break: Break { begins, ends } },
+  }
 }
 
 // Each restock is a day and its liters.

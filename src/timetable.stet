@@ -9,11 +9,14 @@ pub data Visit { stop: Stop, arrives: Int }
 // Times are minutes after midnight. A run starts when its loading does.
 pub data Run { day: Int, starts: Int, ends: Int, loaded: Int, returned: Int, visits: List<Visit> }
 
-// Each arrival, and the run's end, is one drive after the tanker is done at the place before.
+// Each arrival, and the run's end, is one drive after the tanker is done at the place before. No
+// minute of the break counts toward any of that, and the run doesn't start in one.
 pub spec fn Run.follows_roads(self, district: District) -> Bool {
-  (every leg in 0..@visits.size {
-    is_leg(district, @starts, @visits, leg, :tower(@visits[leg].stop.tower), @visits[leg].arrives)
-  }) and is_leg(district, @starts, @visits, @visits.size, :depot, @ends)
+  not district.tanker.is_break(@starts)
+    and (every leg in 0..@visits.size {
+      is_leg(district, @starts, @visits, leg, :tower(@visits[leg].stop.tower), @visits[leg].arrives)
+    })
+    and is_leg(district, @starts, @visits, @visits.size, :depot, @ends)
 }
 
 // Whether this leg of a run gets to `site` at `minute`. Leg 0 is the drive from the depot, and leg
@@ -26,11 +29,15 @@ spec fn is_leg(
   site: Site,
   minute: Int,
 ) -> Bool {
+  tanker = district.tanker
+
+  // A leg that's over when the break begins doesn't wait for its end.
+  if tanker.is_break(minute - 1) { return false }
   if visits.get(leg - 1) is some(visit) {
-    leaves = visit.arrives + district.tanker.stop_minutes
-    district.roads.takes(:tower(visit.stop.tower), site, minute - leaves)
+    driving = tanker.minutes_worked(visit.arrives, minute) - tanker.stop_minutes
+    district.roads.takes(:tower(visit.stop.tower), site, driving)
   } else {
-    district.roads.takes(:depot, site, minute - starts - district.tanker.load_minutes)
+    district.roads.takes(:depot, site, tanker.minutes_worked(starts, minute) - tanker.load_minutes)
   }
 }
 
@@ -58,24 +65,29 @@ fn Run.liters_for(self, tower: Int) -> Int {
   @visits.sum(visit => if visit.stop.tower == tower { visit.stop.liters } else { 0 })
 }
 
-fn timed_run(district: District, route: Route, day: Int, starts: Int, loaded: Int) -> Run {
+fn timed_run(district: District, route: Route, day: Int, earliest: Int, loaded: Int) -> Run {
   claim result.follows_roads(district)
 
-  var now = starts + district.tanker.load_minutes, site = Site.depot, visits = List<Visit>()
+  tanker = district.tanker
+  starts = tanker.next_start(earliest)
+  var now = starts, site = Site.depot, site_minutes: Int = tanker.load_minutes
+  var visits = List<Visit>()
   for stop in route.stops {
     invariant if visits.last() is some(last) {
-      site == :tower(last.stop.tower) and now == last.arrives + district.tanker.stop_minutes
+      site == :tower(last.stop.tower)
+        and now == last.arrives
+        and site_minutes == tanker.stop_minutes
     } else {
-      site == :depot and now == starts + district.tanker.load_minutes
+      site == :depot and now == starts and site_minutes == tanker.load_minutes
     }
 
-    now += district.roads.drive(site, :tower(stop.tower))
+    now = tanker.done_at(now, site_minutes + district.roads.drive(site, :tower(stop.tower)))
     visits.push(Visit { stop, arrives: now })
-    now += district.tanker.stop_minutes
+    site_minutes = tanker.stop_minutes
     site = :tower(stop.tower)
   }
 
-  ends = now + district.roads.drive(site, :depot)
+  ends = tanker.done_at(now, site_minutes + district.roads.drive(site, :depot))
   Run { day, starts, ends, loaded, returned: loaded - route.liters(), visits }
 }
 
@@ -86,12 +98,12 @@ pub fn runs_of(district: District, schedule: Schedule) -> List<Run> {
 
   var runs = List<Run>(), used = 0
   for day, routes in schedule.days {
-    var starts = district.tanker.first_minute_on(day)
+    var earliest = district.tanker.first_minute_on(day)
     for route in routes {
       full = district.tanker.capacity
       loaded = if district.supply(day) is some(supply) { min(full, supply - used) } else { full }
-      run = timed_run(district, route, day, starts, loaded)
-      starts = run.ends
+      run = timed_run(district, route, day, earliest, loaded)
+      earliest = run.ends
       used += run.delivered()
       runs.push(run)
     }
