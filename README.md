@@ -26,6 +26,7 @@ The plan begins:
 | `--start YYYY-MM-DD` | the first day | today in Nigeria |
 | `--ready HH:MM` | the earliest that loading can begin on the first day | see below |
 | `--daylight HH:MM-HH:MM` | when the tanker may work, including loading | 07:00-18:00 |
+| `--break HH:MM-HH:MM` | the driver's break, the same on every day | none |
 | `--load-minutes N` | the time to load before each run | 30 |
 | `--stop-minutes N` | the time at each tower | 30 |
 | `--nearby-minutes N` | the most driving that a top-up may add | 30 |
@@ -36,6 +37,12 @@ alone, the first day has all of its daylight, even if it's today.
 If the tanker is ready after daylight has begun, the first line says so, as in `RUNS from Thu 7 Jan
 2027 at 15:00 to Wed 20 Jan`. The first day then has only the runs that fit in what's left of it, which
 may be none. The plan covers the same days, and the tanks still burn for the whole of the first.
+
+With `--break 13:00-14:00`, the second line is `The driver's break is 13:00-14:00 each day.` Loading,
+driving or a stop that's under way pauses at 13:00 and goes on at 14:00, and the printed times allow
+for that. An arrival or a return at 13:00 exactly keeps its time, and a run that would start from 13:00
+to 13:59 starts at 14:00. Runs still have to end in daylight, so a day has less time for them. The
+option can only be given once.
 
 The exit code is 0 if every tower is safe, 1 if any is at risk, 2 for a mistake in the input, and 3 if
 the plan couldn't be written.

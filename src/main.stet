@@ -4,7 +4,7 @@ import io
 import system
 import time
 import ./district {
-  DetourMinutes, District, JobMinutes, MinuteOfDay, Restocks, Tanker, TankerLiters,
+  Break, DetourMinutes, District, JobMinutes, MinuteOfDay, Restocks, Tanker, TankerLiters,
 }
 import ./order
 import ./planner
@@ -25,6 +25,7 @@ data Options {
   start: Start?,  // the first day, if it isn't today in Nigeria
   ready: Ready?,  // when loading can begin on the first day; with no --start, it's now
   daylight: Daylight = Daylight { first: 7 * 60, last: 18 * 60 },  // when the tanker may work
+  driver_break: BreakHours?,  // the driver's break on each day
   load_minutes: JobMinutes = 30,  // the time to load before each run
   stop_minutes: JobMinutes = 30,  // the time at each tower
   nearby_minutes: DetourMinutes = 30,  // the most driving that a top-up may add
@@ -39,6 +40,7 @@ Options is cli.Cli {
   start as "--start YYYY-MM-DD"
   ready as "--ready HH:MM"
   daylight as "--daylight HH:MM-HH:MM"
+  driver_break as "--break HH:MM-HH:MM"
 }
 
 type Start = time.Date where it.plus_days(watched_days) is not none, "is too far in the future"
@@ -96,10 +98,43 @@ Daylight is FromText {
   misfit = "must be two times in order, such as 07:00-18:00"
 
   fn read(text: Str) -> Daylight? {
-    (from, to) = text.cut('-')
-    daylight = Daylight { first: try read_minute(from), last: try read_minute(try to) }
-    if daylight.first < daylight.last { daylight } else { none }
+    (first, last) = try read_span(text)
+    Daylight { first, last }
   }
+}
+
+data BreakHours { pause: Break }
+
+BreakHours is Shown {
+  fn text(self) -> Text { "{report.clock(@pause.begins)}-{report.clock(@pause.ends)}" }
+}
+
+BreakHours is FromText {
+  misfit = "must be two times in order, such as 13:00-14:00"
+
+  fn read(text: Str) -> BreakHours? {
+    (begins, ends) = try read_span(text)
+    BreakHours { pause: Break { begins, ends } }
+  }
+}
+
+// cli can only refuse repeats of every option, and its help would say that a List can be repeated.
+fn refuse_second_break() {
+  var count = 0
+  for arg in Env.args() {
+    if arg == "--" { break }
+    if arg == "--break" or arg.starts_with("--break=") { count += 1 }
+  }
+
+  if count > 1 {
+    fail cli.invalid("diesel-runs", "--break can only be given once")
+  }
+}
+
+fn read_span(text: Str) -> (MinuteOfDay, MinuteOfDay)? {
+  (from, to) = text.cut('-')
+  (first, last) = (try read_minute(from), try read_minute(try to))
+  if first < last { (first, last) } else { none }
 }
 
 fn read_minute(text: Str) -> MinuteOfDay? {
@@ -142,6 +177,7 @@ fn read_district(
     load_minutes: options.load_minutes,
     stop_minutes: options.stop_minutes,
     nearby_minutes: options.nearby_minutes,
+    driver_break: options.driver_break?.pause,
   }
 
   District { towers: all, roads: network, tanker, stock: options.stock, restocks }
@@ -161,6 +197,7 @@ fn main() -> u8 {
   }
 
   options = cli.read<Options>("diesel-runs") catch e { return cli.report(e) }
+  refuse_second_break() catch e { return cli.report(e) }
   (start, earliest) = if options.start is some(day) { (day, 0) } else { now_in_nigeria() }
   ready_minute = options.ready?.minute else earliest
   restocks = restocks_by_day(options, start) catch e { return cli.report(e) }

@@ -2,6 +2,7 @@
 import time
 import unicode
 import zone
+import ./district { Break }
 import ./order { Order }
 import ./plan { Plan }
 import ./risk { Risk }
@@ -28,6 +29,11 @@ fn day_ranges(start: time.Date, days: [Int]) -> Text {
 }
 
 pub fn clock(minute: Int) -> Text { "{(minute / 60).zero_pad(2)}:{(minute % 60).zero_pad(2)}" }
+
+fn break_line(driver_break: Break?) -> Text {
+  Break { begins, ends } = driver_break else return ""
+  "The driver's break is {clock(begins)}-{clock(ends)} each day.\n"
+}
 
 fn purpose(stop: Stop) -> Text {
   needed = stop.needed()
@@ -125,7 +131,8 @@ pub fn text(plan: Plan, risks: [Risk], order: Order?, start: time.Date) -> Text 
   tanker = plan.district.tanker
   ready = if tanker.starts_late() { " at {clock(tanker.ready_minute)}" } else { "" }
   var sections: List<Text> = [
-    "RUNS from {day_name(start, 0)} {start.year}{ready} to {day_name(start, plan_days - 1)}\n",
+    "RUNS from {day_name(start, 0)} {start.year}{ready} to {day_name(start, plan_days - 1)}\n"
+      + break_line(tanker.driver_break),
     if plan.runs.is_empty() { "None.\n" } else { runs_table(plan, start) },
     fuel_totals(plan, start) + order_line(order, start),
     "TANKS, in liters\n",
