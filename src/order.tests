@@ -2,7 +2,7 @@ import random
 import ./district { MinuteOfDay }
 import ./samples {
   crowded_district, district_of, random_district, ready_at, small_tanks, stocked, three_towers,
-  tower_row, with_restocks, with_tanker,
+  tower_row, with_any_break, with_restocks, with_tanker,
 }
 
 fn order_for(district: District) -> Order? { needed(district, risks_in(district)) }
@@ -91,7 +91,8 @@ test "after the order, no tower is at risk on a day when unlimited fuel would ke
     :small => small_tanks(seed)
   }
 
-  district = ready_at(if has_restocks { with_restocks(plain, seed) } else { plain }, ready)
+  nonstop = ready_at(if has_restocks { with_restocks(plain, seed) } else { plain }, ready)
+  district = each(nonstop, with_any_break(nonstop, seed))
   incurable = low_days(District { ..district, stock: none })
   if order_for(district) is some(order) {
     expect not incurable.has_all(low_days(district))

@@ -4,8 +4,8 @@ import ./risk
 import ./roads { Site }
 import ./samples {
   bad_days_if_filled_daily, crowded_district, district_of, far_relay, random_district, ready_at,
-  schedule_with, small_tanks, stop, tower_row, with_break, with_restocks, with_tanker,
-  with_time_to_spare,
+  schedule_with, small_tanks, stop, tower_row, with_any_break, with_break, with_restocks,
+  with_tanker, with_time_to_spare,
 }
 import ./tank { Tank, liter }
 
@@ -107,31 +107,90 @@ fn any_district(seed: u64, is_crowded: Bool, ready: MinuteOfDay) -> District {
   each(plain, with_restocks(plain, seed))
 }
 
+// The time after this much work, by a clock that's watched minute by minute.
+fn after_work(district: District, from: Int, minutes: Int) -> Int {
+  var now = from, left = minutes
+  while left > 0 {
+    is_resting = district.tanker.driver_break is some(pause) and pause.begins <= now < pause.ends
+    if not is_resting { left -= 1 }
+    now += 1
+  }
+
+  now
+}
+
 test "a driver who follows the plan has the time and the fuel for it" (
   seed: u64,
   is_crowded: Bool,
   ready: MinuteOfDay,
 ) {
-  district = any_district(seed, is_crowded, ready)
+  plain = any_district(seed, is_crowded, ready)
+  district = each(plain, with_any_break(plain, seed))
   var depot = district.stock else 1_000_000_000, back_at = (0, Int(ready))
   for run in plan_runs(district).runs {
     expect (run.day, run.starts) >= back_at and run.starts >= 7 * 60 and run.day < 14
+
+    // Loading begins in the first minute of work after the tanker is free.
+    free = if run.day == back_at.0 { max(back_at.1, 7 * 60) } else { 7 * 60 }
+    expect run.starts + 1 == after_work(district, free, 1)
     expect run.loaded <= depot + district.restocks[..run.day + 1].sum()
     expect run.loaded <= district.tanker.capacity
-    var on_board = run.loaded, leaves = run.starts + 30, site = Site.depot
+    var on_board = run.loaded, leaves = after_work(district, run.starts, 30), site = Site.depot
     for visit in run.visits {
-      expect visit.arrives == leaves + district.roads.drive(site, :tower(visit.stop.tower))
+      driving = district.roads.drive(site, :tower(visit.stop.tower))
+      expect visit.arrives == after_work(district, leaves, driving)
       on_board -= visit.stop.liters
       expect on_board >= 0
-      leaves = visit.arrives + 20
+      leaves = after_work(district, visit.arrives, 20)
       site = :tower(visit.stop.tower)
     }
 
-    expect run.ends == leaves + district.roads.drive(site, :depot) and run.ends <= 18 * 60
+    expect run.ends == after_work(district, leaves, district.roads.drive(site, :depot))
+    expect run.ends <= 18 * 60
     expect run.returned == on_board
     depot += on_board - run.loaded
     back_at = (run.day, run.ends)
   }
+}
+
+fn expect_same_but_for_times(district: District, other: District) {
+  plans = [plan_runs(district), plan_runs(other)]
+  runs = plans.map(plan => plan.runs.map(run => (run.day, run.visits.map(visit => visit.stop))))
+  expect runs[0] == runs[1] and risk.all(plans[0]) == risk.all(plans[1])
+}
+
+test "a break costs just what a day that much shorter would" (
+  seed: u64,
+  is_crowded: Bool,
+  ready: MinuteOfDay,
+) {
+  district = with_any_break(any_district(seed, is_crowded, ready), seed)
+  pause = district.tanker.driver_break else panic("the district has a break")
+  var tanker = Tanker { ..district.tanker, driver_break: none }
+  for minute in reverse pause.begins..pause.ends {
+    if minute < tanker.first_minute { tanker.first_minute -= 1 }
+    if minute < tanker.ready_minute { tanker.ready_minute -= 1 }
+    if minute < tanker.last_minute { tanker.last_minute -= 1 }
+  }
+
+  expect_same_but_for_times(district, District { ..district, tanker })
+}
+
+fn expect_dawn_break_hides_ready_time(seed: u64, stock: u16) {
+  plain = District { ..with_tanker(small_tanks(seed), 100), stock: stock % 8000 }
+  district = with_break(plain, 7 * 60, 12 * 60)
+  expect_same_but_for_times(district, ready_at(district, 12 * 60))
+}
+
+test "being ready during a break at dawn is as good as being ready before it" (
+  seed: u64,
+  stock: u16,
+) {
+  expect_dawn_break_hides_ready_time(seed, stock)
+}
+
+test "a late start that only misses the break gets no blame" {
+  expect_dawn_break_hides_ready_time(19, 1669)
 }
 
 test "whenever the grid fails, no tank spills, or is low on a day that isn't listed" (
@@ -218,7 +277,8 @@ test "a relay does as well as it would if no lower tower needed anything" (
   is_crowded: Bool,
   ready: MinuteOfDay,
 ) {
-  district = any_district(seed, is_crowded, ready)
+  plain = any_district(seed, is_crowded, ready)
+  district = each(plain, with_any_break(plain, seed))
   plan = plan_runs(district)
   for index, relay in district.towers {
     if relay.behind.is_empty() or low_days(plan, index).is_empty() { continue }

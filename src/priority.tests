@@ -1,7 +1,7 @@
 import ./district { MinuteOfDay }
 import ./samples {
   crowded_district, district_of, ready_at, relays_last, schedule_with, stocked, stop, tower_row,
-  with_restocks, with_tanker,
+  with_any_break, with_restocks, with_tanker,
 }
 import ./timetable { runs_of }
 
@@ -123,7 +123,7 @@ test "time and fuel are found exactly where the planner would find them" (
   ready: MinuteOfDay,
 ) {
   plain = ready_at(crowded_district(seed), ready)
-  district = each(plain, with_restocks(plain, seed))
+  district = each(plain, with_restocks(plain, seed), with_any_break(plain, seed))
   schedule = relays_last(district)
   runs = runs_of(district, schedule)
   for tower, relay in district.towers {

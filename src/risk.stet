@@ -122,7 +122,7 @@ fn is_also_out_of_time(missed: [Chance]) -> Bool {
 // small tank may have no missed chance to show for that, since it keeps room for later deliveries.
 fn is_hurt_by_late_start(plan: Plan, tower: Int, best: [Level]) -> Bool {
   tank = plan.district.towers[tower].tank
-  plan.district.tanker.starts_late()
+  plan.district.tanker.working_minutes(0) < plan.district.tanker.daylight_minutes()
     and is_worse(tank, tank.mornings(plan.deliveries(tower)[..1]), best)
     and not has_time_for(plan.district, plan.runs, tower, 0)
 }

@@ -145,6 +145,13 @@ pub fn with_break(district: District, begins: MinuteOfDay, ends: MinuteOfDay) ->
   }
 }
 
+// A break of up to four hours, which may lie across either end of the daylight.
+pub fn with_any_break(district: District, seed: u64) -> District {
+  var rng = random.new(seed +% 1)
+  begins = 5 * 60 + rng.below(14 * 60)
+  with_break(district, begins, begins + 1 + rng.below(4 * 60))
+}
+
 // Each restock is a day and its liters.
 pub fn stocked(district: District, stock: Liters, restocks: [(Int, Int)]) -> District {
   var changed = District { ..district, stock }
