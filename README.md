@@ -145,6 +145,8 @@ proved that no plan gets past the check. That the planner always passes it is on
 **Proved,** of every plan that passes the check:
 - Each arrival and each return allows exactly for the loading, the stops and the drives before it, so
   every stop is made in daylight too. Finding the drive times from the roads is only tested.
+- No minute of the break is counted as loading, driving or time at a tower, and no run starts in it.
+  An arrival or a return may fall on the minute that the break begins, but not later in it.
 - No stop spills, at whatever hours the grid fails and however many stops a tower has in a day.
 - On a day that isn't in the list of risks, a tank stays above its reserve. On a day that is, some
   timing of the outages takes it to its reserve. The list has no other towers and none twice, and it's
@@ -156,9 +158,9 @@ proved that no plan gets past the check. That the planner always passes it is on
   - If a run brings it needed fuel today and leaves room in its tank, that run has no top-up, and
     nothing for the towers behind it.
   - Say too that it has room for half a day's fuel, that its round trip fits in the daylight that's
-    left today once the tanker is ready, and that today the tanker is idle, or only serves the towers
-    behind it and top-ups. Then, until the next restock after today, the plan has no top-up, no fuel
-    for those towers, and no needed fuel for this one on a later day.
+    left today once the tanker is ready, less the break, and that today the tanker is idle, or only
+    serves the towers behind it and top-ups. Then, until the next restock after today, the plan has no
+    top-up, no fuel for those towers, and no needed fuel for this one on a later day.
 
 **Only tested,** on examples and on random districts:
 - With enough fuel and time, and a whole first day, no tank is low or dry on more days than if it were
@@ -171,6 +173,8 @@ proved that no plan gets past the check. That the planner always passes it is on
   fuel, and its later part comes on the last day that's in time.
 - When only fuel is short, or only time, that's the reason given for a risk. Time is also named if a
   late start leaves a tank low or dry on the second day.
+- A run that waits for the break starts as soon as it ends. A plan with a break has the same stops and
+  risks as one whose days are that much shorter.
 - The order of stops within a day, and which towers get top-ups.
 - The quickest drives and which towers are behind which, each against a plain search.
 - Reading the sheets, the options and the clock, projecting an old reading, the days that a tank may be

@@ -70,6 +70,15 @@ pub spec fn Tanker.is_break(self, minute: Int) -> Bool {
 
 // Counts the minutes between two times, one by one, and leaves out those of the break.
 pub spec fn Tanker.minutes_worked(self, from: Int, to: Int) -> Int {
+  decreases max(to - from, 0)
+  claim result
+    == max(to - from, 0)
+      - if @driver_break is some(pause) {
+        max(min(pause.ends, to) - max(pause.begins, from), 0)
+      } else {
+        0
+      }
+
   if to <= from { return 0 }
   @minutes_worked(from, to - 1) + if @is_break(to - 1) { 0 } else { 1 }
 }
@@ -83,6 +92,7 @@ pub fn Tanker.next_start(self, minute: Int) -> Int {
 // When this much work is done, if it pauses for the break.
 pub fn Tanker.done_at(self, from: Int, minutes: Int) -> Int {
   require minutes > 0
+  claim @minutes_worked(from, result) == minutes and not @is_break(result - 1)
 
   starts = @next_start(from)
   done = starts + minutes
@@ -92,6 +102,8 @@ pub fn Tanker.done_at(self, from: Int, minutes: Int) -> Int {
 
 // The time for work from this minute until dark.
 fn Tanker.minutes_left(self, from: Int) -> Int {
+  claim result == @minutes_worked(from, @last_minute)
+
   left = max(@last_minute - from, 0)
   pause = @driver_break else return left
   left - max(min(pause.ends, @last_minute) - max(pause.begins, from), 0)

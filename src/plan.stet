@@ -1,6 +1,6 @@
 // The finished plan, with its times and loads. The planner only proposes a schedule, and nothing is
 // printed unless it passes the checks here.
-import ./district { District }
+import ./district { Break, District }
 import ./priority { passed_over }
 import ./schedule { Schedule }
 import ./tank { plan_days }
@@ -120,6 +120,31 @@ pub proof fn stops_are_in_daylight(plan: Plan) {
     every visit in run.visits {
       run.starts + tanker.load_minutes <= visit.arrives
         and visit.arrives + tanker.stop_minutes <= run.ends
+    }
+  } by {
+    timetable.stops_are_within_run(plan.district, run)
+  }
+}
+
+// No site is told to expect the tanker while the driver is resting, and the break is never cut
+// short to finish a stop before dark.
+pub proof fn stops_allow_for_break(plan: Plan, pause: Break) {
+  spec tanker = plan.district.tanker
+
+  require tanker.driver_break == pause
+
+  claim every run in plan.runs {
+    every visit in run.visits {
+      not (pause.begins < visit.arrives <= pause.ends)
+        and if visit.arrives <= pause.begins < visit.arrives + tanker.stop_minutes {
+          visit.arrives + tanker.stop_minutes + pause.ends - pause.begins <= tanker.last_minute
+        }
+    }
+  }
+
+  prove every run in plan.runs {
+    every visit in run.visits {
+      tanker.minutes_worked(visit.arrives, run.ends) >= tanker.stop_minutes
     }
   } by {
     timetable.stops_are_within_run(plan.district, run)

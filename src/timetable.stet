@@ -117,6 +117,7 @@ pub proof fn stops_are_within_run(district: District, run: Run) {
   claim every visit in run.visits {
     run.starts + district.tanker.load_minutes <= visit.arrives
       and visit.arrives + district.tanker.stop_minutes <= run.ends
+      and district.tanker.minutes_worked(visit.arrives, run.ends) >= district.tanker.stop_minutes
   }
 
   prove every at in 1..run.visits.size { run.visits[at - 1].arrives <= run.visits[at].arrives }
