@@ -1,6 +1,7 @@
 #!/bin/sh
 # Plans for 1,000 towers, far more than one tanker can serve, and audits what's printed. It does
-# that with a whole first day, with a late start, and with a restock that calls for an order.
+# that with a whole first day, with a late start, with a break, and with a restock that calls for an
+# order.
 set -eu
 
 awk 'BEGIN {
@@ -19,7 +20,8 @@ awk 'BEGIN {
   }
 }' > roads.csv
 
-for options in '07:00 60000' '13:00 60000' '07:00 20000 --restock 2027-01-14:40000'; do
+for options in '07:00 60000' '13:00 60000' '07:00 60000 --break 13:00-14:00' \
+  '07:00 20000 --restock 2027-01-14:40000'; do
   set -- $options
   ready=$1 stock=$2
   shift 2
@@ -28,15 +30,17 @@ for options in '07:00 60000' '13:00 60000' '07:00 20000 --restock 2027-01-14:400
     --ready $ready "$@" > plan || code=$?
   [ "$code" = 1 ] || { echo "expected exit code 1, but got $code"; exit 1; }
 
-  tr -d , < plan | awk -v ready=$ready -v stock=$stock '
+  tr -d , < plan | awk -v ready=$ready -v stock=$stock -v option="${1:-}" '
     function fail(why) { print why ": " $0; failed = 1 }
     $NF == "loaded" {
       runs++; on_board = $(NF - 1)
       if ($(NF - 3) < "07:00") fail("before daylight")
+      if (option == "--break" && $5 ~ /^13/) fail("starts in the break")
       if ($3 == 7 && $5 < ready) fail("before the tanker is ready")
       if (delivered + on_board > ($3 < 14 ? stock : 60000)) fail("not at the depot")
     }
     $1 ~ /^..:..$/ && $2 != "depot" { on_board -= $3; delivered += $3 }
+    option == "--break" && $1 ~ /^..:..$/ && $1 > "13:00" && $1 <= "14:00" { fail("in the break") }
     $NF == "returned" {
       if ($3 != on_board || on_board < 0) fail("liters are lost")
       if ($1 > "18:00") fail("after dark")
