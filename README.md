@@ -126,41 +126,48 @@ own. A road takes as long in both directions, unless the way back has its own ro
 
 ## What's proved, checked and tested
 
-All of this takes the readings, burn rates, outage hours and road times as true.
+All of this takes the readings, burn rates, outage hours and road times as true. It's about the plan
+that's worked out, since reading the input and printing the plan are only tested.
 
-**Checked on every run.** The program stops and prints no plan unless all of these hold, and it's
-proved that no plan gets past the check. That the planner always passes it is only tested.
+**Checked each time you plan.** The program stops and prints no plan unless all of these hold. That the
+planner always passes is only tested. The first four checks are proved to catch any breach.
 - Liters loaded equal liters delivered plus liters returned. No load is more than the tanker holds or
   the depot has at that moment, so no liter is loaded before it has come.
 - Each day's deliveries fit in the tank.
 - Each run's start and end are within daylight, no run starts before the tanker is ready, and no two
   runs overlap.
-- A relay outranks every tower behind it, and no tower at risk is passed over. That is, even with every
-  top-up and every stop at a lower rank given up, one more stop or run couldn't bring it more fuel
-  before a day when it's at risk. This leaves out the stops that NOTES.md says aren't made, for a
-  tank that's nearly full or very small. It doesn't try moving the stops of an equal or higher rank,
-  so splitting their deliveries is only tested.
 - With the order as one more restock the plan isn't short, and with a liter less or a day later it is.
+  That doesn't make it the smallest or the latest order that would do.
+- No tower at risk is passed over for a top-up or a lower tower, which is one with fewer towers behind
+  it. That is, even with all of those stops given up, one more stop or run couldn't bring it more fuel
+  before a day when it's at risk. This check doesn't try moving or splitting other towers' deliveries,
+  and it leaves out the stops that NOTES.md says aren't made, for a tank that's nearly full or very
+  small. It's proved to catch the two cases under "Proved about relays", and is otherwise only tested.
 
-**Proved,** of every plan that passes the check:
+**Proved,** of every plan that passes the checks:
 - Each arrival and each return allows exactly for the loading, the stops and the drives before it, so
   every stop is made in daylight too. Finding the drive times from the roads is only tested.
 - No minute of the break is counted as loading, driving or time at a tower, and no run starts in it.
   An arrival or a return may fall on the minute that the break begins, but not later in it.
-- No stop spills, at whatever hours the grid fails and however many stops a tower has in a day.
-- On a day that isn't in the list of risks, a tank stays above its reserve. On a day that is, some
-  timing of the outages takes it to its reserve. The list has no other towers and none twice, and it's
-  the one that the report is given.
-- With `--stock`, the report is given an order exactly when the plan is short.
-- Topping up adds no run, and leaves every needed stop in its run, in its order and with its liters.
-- Say that a tower can be reached, can hold over two days' fuel above its reserve, and is at risk
-  tomorrow. Then these two hold, and the rest of the check on passing over is only tested.
-  - If a run brings it needed fuel today and leaves room in its tank, that run has no top-up, and
-    nothing for the towers behind it.
-  - Say too that it has room for half a day's fuel, that its round trip fits in the daylight that's
-    left today once the tanker is ready, less the break, and that today the tanker is idle, or only
-    serves the towers behind it and top-ups. Then, until the next restock after today, the plan has no
-    top-up, no fuel for those towers, and no needed fuel for this one on a later day.
+- No stop spills, whenever in the day the expected outage hours come, and however many stops a tower
+  has that day.
+- Through the day after the two weeks, a tank stays above its reserve on each day that it isn't listed
+  as at risk. On a day that's listed, some timing of the outages takes it to its reserve. No tower is
+  listed without such a day, or twice.
+- With `--stock`, there's an order exactly when the plan is short. The program judges that, and checks
+  the order, by making trial plans. That those match what you'd get by leaving out `--stock`, or by
+  adding the `--restock`, is only tested.
+- Adding the top-ups makes no new run, and leaves every needed stop in its run, in its order and with
+  its liters. It can make a needed stop later in the day.
+
+**Proved about relays.** Take a relay that's at risk tomorrow, has a road to it, and can hold over two
+days' fuel above its reserve. Its *room* is what's sure to fit on top of all of today's deliveries.
+- If it has room for a liter, a run that brings it needed fuel today carries no top-up, and nothing for
+  the towers behind it.
+- Suppose that it has room for half a day's fuel, and that the tanker could go there today: the round
+  trip fits in today's working hours, and today's only stops, if any, are top-ups or at towers behind
+  it. Then the fuel that it lacks isn't given to those, or held back. Up to the next restock, the plan
+  has no top-up, no fuel for the towers behind it, and no needed fuel for the relay on a later day.
 
 **Only tested,** on examples and on random districts:
 - With enough fuel and time, and a whole first day, no tank is low or dry on more days than if it were
