@@ -752,3 +752,42 @@ test "another option that's given twice has its last value" with scenarios {
       == too_late_for_kuje("19:45")
   })
 }
+
+test "a stop comes a day early, if that makes time for another tower" with scenarios {
+  stdout = """
+    RUNS from Thu 7 Jan 2027 to Wed 20 Jan
+
+    Run  Day         Time   Place  Liters
+      1  Thu 7 Jan   07:00  depot   5,000  loaded
+                     09:50  Abaji     770  needed
+                     10:40  Bwari   2,850  551 needed + 2,299 top-up
+                     13:40  depot   1,380  returned
+
+      2  Fri 8 Jan   07:00  depot   5,000  loaded
+                     10:20  Kuje      830  771 needed + 59 top-up
+                     13:40  depot   4,170  returned
+
+      3  Wed 20 Jan  07:00  depot   5,000  loaded
+                     09:50  Abaji     780  1 needed + 779 top-up
+                     12:40  depot   4,220  returned
+
+    Loaded 15,000 L = delivered 5,230 L + returned 9,770 L.
+
+    TANKS, in liters
+
+    Tower  Relays for  Burn/day  Reserve  Start  Delivered    End  Low if left
+    Abaji           0        60      100    230      1,550    940  Sat 9 Jan
+    Bwari           0        40      100    150      2,850  2,440  Fri 8 Jan
+    Kuje            0        60      100    230        830    220  Sat 9 Jan
+
+    AT RISK through Thu 21 Jan
+
+    None.
+
+    """
+  tower_rows = "Abaji,1000,100,230,,6,10,\nBwari,3000,100,150,,4,10,\nKuje,1000,100,230,,6,10,\n"
+  road_rows = "depot,Abaji,140\nAbaji,Bwari,20\nBwari,depot,150\ndepot,Bwari,160\ndepot,Kuje,170\n"
+  with_rows(tower_rows, road_rows, () => {
+    expect run("--tanker 5000 --start 2027-01-07") == CommandResult { stdout }
+  })
+}

@@ -1,5 +1,5 @@
 import random
-import ./district { MinuteOfDay, Tanker }
+import ./district { MinuteOfDay, Tanker, TankerLiters }
 import ./risk
 import ./roads { Site }
 import ./samples {
@@ -363,4 +363,37 @@ test "a far relay isn't left at risk so that two runs can stop at the tower behi
 
 test "a day that a tank may be dry counts for more than days at its reserve" {
   expect Harm { dry_days: 1, low_days: 1 } > Harm { low_days: 15, shortfall: 1000 * liter }
+}
+
+fn every_order(rows: [Text]) -> List<List<Text>> {
+  if rows.is_empty() { return [[]] }
+  rows.flat_map(first => every_order(rows.filter(row => row != first)).map(rest => [first] + rest))
+}
+
+fn expect_safe_in_any_order(tower_rows: Str, road_rows: Str, liters: TankerLiters) {
+  for towers in every_order(tower_rows.words().map(row => "{row}\n")) {
+    for roads in every_order(road_rows.words().map(row => "{row}\n")) {
+      var district = with_tanker(district_of(towers, roads.join("")), liters)
+      district.tanker.stop_minutes = 30
+      expect risk.all(plan_runs(district)).is_empty()
+    }
+  }
+}
+
+test "the tanker stops at a tower that it drives through, to free the next day for a third" {
+  (capacity, way_back) = each((2000, ""), (3000, "Bwari,depot,150 depot,Bwari,160"))
+  expect_safe_in_any_order(
+    "Abaji,1000,100,230,,6,10, Bwari,{capacity},100,150,,4,10, Kuje,1000,100,230,,6,10,",
+    "depot,Abaji,140 Abaji,Bwari,20 depot,Kuje,170 {way_back}",
+    5000,
+  )
+}
+
+test "a tank doesn't run dry while a relay's neighbor has a day to itself" {
+  expect_safe_in_any_order(
+    "Abaji,2000,100,350,,8,10, Bwari,1000,100,350,,8,10, "
+      + "Dobi,500,100,190,,8,10,Kuje Kuje,2000,100,350,,8,10,",
+    "depot,Abaji,190 depot,Bwari,100 Bwari,Dobi,10 depot,Kuje,190",
+    10_000,
+  )
 }
