@@ -130,6 +130,25 @@ pub fn far_relay(seed: u64) -> District {
   district_of(tower_rows, near + "depot,C,{250 + rng.below(50)}")
 }
 
+// Low tanks on long roads, so that a day has time for about one run. Some towers are neighbors.
+pub fn long_roads(seed: u64) -> District {
+  var rng = random.new(seed), tower_rows = List<Text>(), road_rows = ""
+  count = 3 + rng.below(3)
+  for tower in 0..count {
+    burn = 4 + rng.below(5)
+    levels = "{500 + 500 * rng.below(3)},100,{100 + 10 * burn + rng.below(30 * burn)},"
+    relays_for = if tower + 1 < count and rng.below(4) == 0 { "T{tower + 1}" } else { "" }
+    tower_rows.push("T{tower},{levels},{burn},10,{relays_for}\n")
+    if tower > 0 and rng.below(5) < 2 {
+      road_rows += "T{rng.below(tower)},T{tower},{10 + rng.below(50)}\n"
+    } else {
+      road_rows += "depot,T{tower},{100 + rng.below(180)}\n"
+    }
+  }
+
+  with_tanker(district_of(tower_rows, road_rows), 1000 + 1000 * rng.below(5))
+}
+
 pub fn with_tanker(district: District, liters: TankerLiters) -> District {
   District { ..district, tanker: Tanker { ..district.tanker, capacity: liters } }
 }
