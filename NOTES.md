@@ -12,10 +12,14 @@ None.
 6. A top-up never takes fuel or time that a tower needs, before a restock or after it.
 7. Planning again with the order as one more restock leaves no tower at risk on a day when unlimited fuel would keep it safe.
 8. No minute of the driver's break is counted as loading, driving or time at a tower.
+9. Making time for one tower never costs a relay ahead of it a safe day.
 
 ## Other rules that a user would notice
 - The break doesn't make the day longer. A run that it would push past the end of daylight isn't made, so a break can change the runs, the risks and the order, and not only the times.
 - A break may be partly or wholly outside the daylight hours, and only the part inside them takes any time. One that covers them all leaves no runs.
+- A stop is only brought forward to make time if that saves a tower a low or a dry day. What doesn't fit on the earlier run comes later, even if that takes a run for one liter.
+- When a stop is brought forward, the run's other stops may join their towers' next deliveries, if that costs them nothing.
+- A lower rank can lose safe days when a stop is brought forward for a relay, but only if the relay's rank would be saved fewer days without that.
 - A restock on the first day is planned for just as if it were part of the stock.
 - A restock that's dated after the last day still has to be well formed, and still needs `--stock`.
 - A delivery is only split for another tower if that costs its own tower no safe day. If several could be, one that needs no extra stop goes first, then the one that can spare the most, and then the lowest rank.

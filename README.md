@@ -170,11 +170,17 @@ days' fuel above its reserve. Its *room* is what's sure to fit on top of all of 
   has no top-up, no fuel for the towers behind it, and no needed fuel for the relay on a later day.
 
 **Only tested,** on examples and on random districts:
-- With enough fuel and time, and a whole first day, no tank is low or dry on more days than if it were
-  filled daily. One that can hold over three days' fuel above its reserve isn't at risk after the
-  first day.
+- With enough fuel, time to serve every tower on every day, and a whole first day, no tank is low or
+  dry on more days than if it were filled daily. One that can hold over three days' fuel above its
+  reserve isn't at risk after the first day.
 - A relay is at risk no sooner, and on no more days, than if no lower tower needed anything. But one
-  that would run dry even then can, rarely, have other bad days and a few more of them.
+  that would run dry even then can, rarely, have other bad days and a few more of them. And if stops
+  are brought forward for relays of several ranks, lower towers can, rarely, lead the planner to miss
+  a move that would have saved a relay a day.
+- With no limit on the stock, no tower is left at risk on a day that one more stop would save, once
+  another tower's stop is brought forward at no cost. "What the planner can miss" has the exceptions.
+- Bringing a stop forward for a tower costs no safe day to a relay ahead of it, or to any other with
+  as many towers behind it. It's never done in a plan that has no tower at risk without it.
 - No tower is left at risk while another has early fuel that a restock could bring it in time, if the
   tanker has time for both stops. With time and room to spare, a delivery is only split for lack of
   fuel, and its later part comes on the last day that's in time.
@@ -187,7 +193,23 @@ days' fuel above its reserve. Its *room* is what's sure to fit on top of all of 
 - Reading the sheets, the options and the clock, projecting an old reading, the days that a tank may be
   dry, the other reasons for a risk, the printing and the exit codes.
 
-The planner looks for short routes, and may miss the shortest. When even one day is nearly full, it may
-leave a tower at risk that a perfect plan would save. A thousand towers take about a second. Finding
-an order takes dozens of plans, so a short plan of 300 towers takes a few seconds, and longer if its
-relays form very long chains.
+A thousand towers take about a second. Finding an order takes dozens of plans, so a short plan of 300
+towers takes a few seconds, and can take much longer if it has many relays or very long chains of them.
+
+## What the planner can miss
+
+It looks for short routes, and may miss the shortest. If a tower is at risk, it tries bringing each
+other stop forward onto an earlier run, with as many of its liters as fit there. It makes the move if
+that saves the tower a low or a dry day and costs no tower one. For a relay, lower towers may have to
+give way as well.
+
+It can still leave a tower at risk for "no time" that a perfect plan would save, **even if no day is
+nearly full,** and the order of the rows can decide that. It doesn't search every plan, so it can miss
+one that takes more than that one move, such as:
+- bringing two or more stops forward, if none of them saves a day alone;
+- moving another stop to make time for the liters that didn't fit on the earlier run;
+- making a stop later, swapping two, or changing the order of a run's other stops;
+- bringing some of a stop's liters forward, and still stopping there on its old day;
+- time that a tower at risk with more towers behind it could use, if only for a few liters;
+- giving up another of the tower's own safe days, or cutting the later deliveries of a tank that holds
+  no more than two days' fuel above its reserve.

@@ -1,9 +1,7 @@
-import ./district { District }
 import ./give_way { first_passed_over }
 import ./planner { plan_runs }
 import ./samples { crowded_district, long_roads, schedule_with, stop }
-import ./schedule { Route, Schedule, Stop }
-import ./tank { plan_days }
+import ./schedule { Route }
 
 // The plan's runs, without their top-ups.
 fn needed_stops(district: District) -> Schedule {
@@ -67,8 +65,10 @@ fn is_owed(schedule: Schedule, district: District, tower: Int) -> Bool {
   first_passed_over(schedule, district, higher) is not none
 }
 
-fn expect_no_stop_could_make_time(district: District) {
+// Each tower at risk, with a day on which bringing a stop forward would make time to save it.
+fn missed_saves(district: District) -> List<(Int, Int)> {
   schedule = needed_stops(district)
+  var missed = List<(Int, Int)>()
   for index, tower in district.towers {
     delivered = schedule.deliveries(index)
     mornings = tower.tank.mornings(delivered)
@@ -76,18 +76,24 @@ fn expect_no_stop_could_make_time(district: District) {
       wait = mornings[day + 1..].find_where(morning => tower.tank.is_at_risk(morning)) else break
       saving = stop(index, tower.tank.lacking(delivered, day, day + 1 + wait))
       if saving.liters > tower.tank.extra_room(delivered, day) { continue }
-      for way in ways_forward(schedule, district, day) {
-        if way.deliveries(index) != delivered { continue }
-        expect ways_to_add(way, district, day, saving).all(saved => is_owed(saved, district, index))
-      }
+      saves = ways_forward(schedule, district, day)
+        .filter(way => way.deliveries(index) == delivered)
+        .flat_map(way => ways_to_add(way, district, day, saving))
+      if saves.any(saved => not is_owed(saved, district, index)) { missed.push((index, day)) }
     }
   }
+
+  missed
 }
 
 test "no tower is left at risk on a day that bringing a stop forward would save" (seed: u64) {
   for next in 0..10 {
-    expect_no_stop_could_make_time(long_roads(seed *% 10 +% u64(next)))
+    expect missed_saves(long_roads(seed *% 10 +% u64(next))) == []
   }
 
-  expect_no_stop_could_make_time(District { ..crowded_district(seed), stock: none })
+  expect missed_saves(District { ..crowded_district(seed), stock: none }) == []
+}
+
+test "a move whose time a relay takes doesn't hide one that works" {
+  expect missed_saves(District { ..crowded_district(3812502951260359957), stock: none }) == []
 }

@@ -102,7 +102,7 @@ fn split_for(
 }
 
 // The day and the tower of each stop of a lower rank, with the lowest and the latest first.
-fn lower_stops(schedule: Schedule, district: District, tower: Int) -> List<(Int, Int)> {
+pub fn lower_stops(schedule: Schedule, district: District, tower: Int) -> List<(Int, Int)> {
   var found = List<(Int, Int)>()
   for day, routes in schedule.days {
     for stop in routes.flat_map(route => route.stops) {

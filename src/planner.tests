@@ -3,8 +3,8 @@ import ./district { MinuteOfDay, Tanker, TankerLiters }
 import ./risk
 import ./roads { Site }
 import ./samples {
-  bad_days_if_filled_daily, crowded_district, district_of, far_relay, random_district, ready_at,
-  schedule_with, small_tanks, stop, tower_row, with_any_break, with_break, with_restocks,
+  bad_days_if_filled_daily, crowded_district, district_of, far_relay, long_roads, random_district,
+  ready_at, schedule_with, small_tanks, stop, tower_row, with_any_break, with_break, with_restocks,
   with_tanker, with_time_to_spare,
 }
 import ./tank { Tank, liter }
@@ -396,4 +396,34 @@ test "a tank doesn't run dry while a relay's neighbor has a day to itself" {
     "depot,Abaji,190 depot,Bwari,100 Bwari,Dobi,10 depot,Kuje,190",
     10_000,
   )
+}
+
+// A safe day is only ever lost to a higher rank's gain, so never to a tower behind the loser.
+test "making time for one tower costs no equal or higher rank a safe day" (
+  seed: u64,
+  ready: MinuteOfDay,
+) {
+  plain = each(long_roads(seed), far_relay(seed), ready_at(crowded_district(seed), ready))
+  district = each(plain, with_restocks(plain, seed))
+  drafts = drafts_by_rank(district, ranks(district))
+  var unmoved = tidied(drafts[drafts.size - 1], district, ranks(district))
+  top_up(edit unmoved, district)
+  (before, after) = (Plan(district, unmoved), plan_runs(district))
+  if risk.all(before).is_empty() { expect after.runs == before.runs }
+
+  var has_higher_gained = false
+  for rank in ranks(district) {
+    expect has_higher_gained or rank.all(tower => not has_new_bad_day(after, before, tower))
+    if rank.any(tower => has_new_bad_day(before, after, tower)) { has_higher_gained = true }
+  }
+}
+
+fn has_new_bad_day(plan: Plan, other: Plan, tower: Int) -> Bool {
+  low_days(plan, tower).any(day => not low_days(other, tower).has(day))
+    or dry_days(plan, tower).any(day => not dry_days(other, tower).has(day))
+}
+
+// C can only be saved on day 7 if B comes forward to day 3, which D's stops had taken.
+test "a lower tower's stops don't keep a stop from coming forward for a relay" {
+  expect low_days(plan_runs(far_relay(8375950213417577823)), 2) == []
 }

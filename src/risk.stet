@@ -104,7 +104,7 @@ fn causes(plan: Plan, tower: Int, low_days: [Int]) -> List<Cause> {
   } else if waits_for_restock(plan, tower, best) {
     if not missed.is_empty() or is_hurt_by_late_start(plan, tower, best) { found.push(:no_time) }
     found.push(:no_fuel)
-  } else if not missed.is_empty() or is_worse(tank, tank.mornings(plan.deliveries(tower)), best) {
+  } else if not missed.is_empty() or tank.is_worse(tank.mornings(plan.deliveries(tower)), best) {
     found.push(:no_time)
   }
 
@@ -123,7 +123,7 @@ fn is_also_out_of_time(missed: [Chance]) -> Bool {
 fn is_hurt_by_late_start(plan: Plan, tower: Int, best: [Level]) -> Bool {
   tank = plan.district.towers[tower].tank
   plan.district.tanker.working_minutes(0) < plan.district.tanker.daylight_minutes()
-    and is_worse(tank, tank.mornings(plan.deliveries(tower)[..1]), best)
+    and tank.is_worse(tank.mornings(plan.deliveries(tower)[..1]), best)
     and not has_time_for(plan.district, plan.runs, tower, 0)
 }
 
@@ -132,7 +132,7 @@ fn is_hurt_by_late_start(plan: Plan, tower: Int, best: [Level]) -> Bool {
 fn waits_for_restock(plan: Plan, tower: Int, best: [Level]) -> Bool {
   tank = plan.district.towers[tower].tank
   mornings = tank.mornings(plan.deliveries(tower))
-  if not is_worse(tank, mornings, best) { return false }
+  if not tank.is_worse(mornings, best) { return false }
   for day in 1..plan_days {
     is_waiting = plan.district.restocks[day] > 0
       and tank.shortfall(mornings[day]) > tank.shortfall(best[day])
@@ -150,14 +150,4 @@ fn mornings_if_filled_daily(tank: Tank) -> List<Level> {
   }
 
   mornings
-}
-
-// Whether the tank is low or dry on a day when it needn't be.
-fn is_worse(tank: Tank, mornings: [Level], best: [Level]) -> Bool {
-  for day, morning in mornings {
-    if tank.is_at_risk(morning) and not tank.is_at_risk(best[day]) { return true }
-    if tank.may_run_dry(morning) and not tank.may_run_dry(best[day]) { return true }
-  }
-
-  false
 }

@@ -37,7 +37,7 @@ fn move_if_shorter(edit schedule: Schedule, district: District, towers: [Int]) {
   if trial.minutes(district) < schedule.minutes(district) { schedule = trial }
 }
 
-data Offer { slot: Slot, liters: Int }
+pub data Offer { slot: Slot, liters: Int }
 
 // Takes the slots that cost the fewest minutes per liter, until the tower is as safe as it was with
 // the `earlier` deliveries. Returns false if it can't be.

@@ -130,3 +130,13 @@ pub fn Tank.first_worse_day(self, delivered: [Int], other: [Int]) -> Int? {
   last = delivered.size
   if @is_at_risk(levels[last]) and delivered.sum() < other.sum() { last } else { none }
 }
+
+// Whether `mornings` has the tank low or dry on a day when `others` doesn't.
+pub fn Tank.is_worse(self, mornings: [Level], others: [Level]) -> Bool {
+  for day, morning in mornings {
+    if @is_at_risk(morning) and not @is_at_risk(others[day]) { return true }
+    if @may_run_dry(morning) and not @may_run_dry(others[day]) { return true }
+  }
+
+  false
+}

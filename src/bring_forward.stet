@@ -1,0 +1,165 @@
+// Makes time for a tower at risk, by bringing another tower's stop forward onto an earlier run.
+// That can add to the time on the road, so shortening doesn't find it.
+import ./district { District }
+import ./give_way { first_passed_over, give_way }
+import ./priority { Need, chances }
+import ./schedule { Schedule, Stop }
+import ./shorten { Offer }
+import ./split
+import ./tank { plan_days }
+import ./timetable { runs_of }
+import ./urgent
+
+// Looks for one such move that saves a tower of this rank a low or a dry day. Each is passed to
+// `accept`, which may tidy it, and the first that it accepts is returned.
+pub fn bring_forward(
+  schedule: Schedule,
+  district: District,
+  rank: [Int],
+  accept: fn(edit Schedule) -> Bool,
+) -> Schedule? {
+  runs = runs_of(district, schedule)
+  needs = rank
+    .flat_map(tower => chances(district, runs, tower))
+    .filter(chance => chance.has_fuel)
+    .map(chance => chance.need)
+    .sorted_by(need => need.due)
+  for day in 0..plan_days {
+    waiting = needs.filter(need => need.day == day)
+    if waiting.is_empty() { continue }
+    for movable in movable_stops(schedule, district, day) {
+      helped = waiting.filter(need => {
+        need.tower != movable.tower and has_slot(movable.rest, district, need)
+      })
+
+      for offer in movable.offers {
+        var moved = copy movable.rest
+        moved.deliver(offer.slot, Stop { tower: movable.tower, liters: offer.liters })
+        for need in helped {
+          var trial = copy moved
+          if not use_time(edit trial, district, need, movable.tower, before: schedule) { continue }
+          is_owed = is_owed_higher(trial, district, need.tower)
+          if accept(edit trial) { return trial }
+
+          // The higher rank would take the time from the next tower too, and each try is slow.
+          if is_owed { break }
+        }
+      }
+    }
+  }
+
+  none
+}
+
+fn has_slot(schedule: Schedule, district: District, need: Need) -> Bool {
+  not schedule.slots(district, need.day, need.tower).is_empty()
+}
+
+// Whether a higher rank than this tower's is at risk, and could use time that's free or lower
+// ranks'.
+fn is_owed_higher(schedule: Schedule, district: District, tower: Int) -> Bool {
+  all = List.filled_by(district.towers.size, other => other)
+  higher = all.filter(other => district.rank(other) > district.rank(tower))
+  first_passed_over(schedule, district, higher) is not none
+}
+
+// A stop at this tower that an earlier run could make. `rest` is the schedule without it.
+data Movable { tower: Int, rest: Schedule, offers: List<Offer> }
+
+fn movable_stops(schedule: Schedule, district: District, day: Int) -> List<Movable> {
+  var found = List<Movable>()
+  for index, route in schedule.days[day] {
+    for position, stop in route.stops {
+      var rest = copy schedule
+      _ = rest.days[day][index].stops.remove(position)
+      rest.days[day].retain(left => not left.stops.is_empty())
+      offers = offers_before(rest, district, day, index, stop)
+      if offers.is_empty() { continue }
+      found.push(Movable { tower: stop.tower, rest, offers })
+
+      // The run may only be saved if the stops that rode along with this one go too.
+      riders = route.stops.filter(other => other.tower != stop.tower)
+      if put_off(edit rest, district, day, riders) {
+        found.push(Movable {
+          tower: stop.tower,
+          rest,
+          offers: offers_before(rest, district, day, index, stop),
+        })
+      }
+    }
+  }
+
+  found
+}
+
+// Has each of these stops join its tower's next delivery, if it can safely. Returns whether any
+// did.
+fn put_off(edit schedule: Schedule, district: District, day: Int, stops: [Stop]) -> Bool {
+  var has_joined = false
+  for Stop { tower, liters, .. } in stops {
+    to = split.next_delivery(schedule.deliveries(tower), day) else continue
+    if split.make(edit schedule, district, split.Move { tower, from: day, to, liters }) {
+      has_joined = true
+    }
+  }
+
+  has_joined
+}
+
+// Each slot before this run of this day, with as much of the stop as it can take. The largest come
+// first, and then the quickest.
+fn offers_before(
+  rest: Schedule,
+  district: District,
+  day: Int,
+  run: Int,
+  stop: Stop,
+) -> List<Offer> {
+  tank = district.towers[stop.tower].tank
+  delivered = rest.deliveries(stop.tower)
+  var offers = List<Offer>()
+  for earlier in reverse 0..=day {
+    liters = rest.in_stock(district, earlier, min(stop.liters, tank.extra_room(delivered, earlier)))
+    if liters == 0 { continue }
+    for slot in rest.slots(district, earlier, stop.tower) {
+      index = match slot.place {
+        :existing_stop(route, _) | :new_stop(route, _) => route
+        :new_route => rest.days[earlier].size
+      }
+
+      if (earlier, index) < (day, run) {
+        offers.push(Offer { slot, liters: min(liters, slot.spare) })
+      }
+    }
+  }
+
+  offers.sorted_by(offer => (-offer.liters, offer.slot.minutes))
+}
+
+// Meets the need, and brings the `moved` tower whatever didn't fit on the earlier run. Returns
+// whether that one is as safe as it was `before`, and the tower in need is safer.
+fn use_time(
+  edit trial: Schedule,
+  district: District,
+  need: Need,
+  moved: Int,
+  before: Schedule,
+) -> Bool {
+  if not has_slot(trial, district, need) { return false }
+  give_way(edit trial, district, need)
+  urgent.protect(edit trial, district, [moved])
+  other = district.towers[moved].tank
+  if other.first_worse_day(trial.deliveries(moved), before.deliveries(moved)) is not none {
+    return false
+  }
+
+  urgent.protect(edit trial, district, [need.tower])
+  loses_a_day(district, need.tower, before, trial)
+    and not loses_a_day(district, need.tower, trial, before)
+}
+
+// Whether `schedule` leaves the tower low or dry on a day when `other` doesn't.
+pub fn loses_a_day(district: District, tower: Int, schedule: Schedule, other: Schedule) -> Bool {
+  tank = district.towers[tower].tank
+  tank.is_worse(tank.mornings(schedule.deliveries(tower)), tank.mornings(other.deliveries(tower)))
+}
