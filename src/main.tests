@@ -791,3 +791,39 @@ test "a stop comes a day early, if that makes time for another tower" with scena
     expect run("--tanker 5000 --start 2027-01-07") == CommandResult { stdout }
   })
 }
+
+test "a tower whose row is lost to ditto marks is named as a junction" with scenarios {
+  stdout = """
+    RUNS from Thu 7 Jan 2027 to Wed 20 Jan
+
+    None.
+
+    Loaded 0 L = delivered 0 L + returned 0 L.
+
+    TANKS, in liters
+
+    Tower  Relays for  Burn/day  Reserve  Start  Delivered  End  Low if left
+    Kuje            0        50      100    900          0  200  -
+
+    AT RISK through Thu 21 Jan
+
+    None.
+
+    Taken as junctions, with no tank: Abaji.
+
+    """
+  with_rows("", "depot,Kuje,60\nKuje,Abaji,30\nAbaji,depot,20\n", () => {
+    rows = ",remarks\nKuje,1000,100,900,,5,10,,\"\nAbaji,1000,100,190,,5,10,,\"\n"
+    write_file("towers.csv", towers_sheet.lines()[0] + rows)
+    expect run("--tanker 2000 --start 2027-01-07") == CommandResult { stdout }
+  })
+}
+
+test "each junction is named once, as the roads first have it" with scenarios {
+  stdout = in_time_for_kuje("", "07:00", "08:30", "10:00").stdout
+    + "\nTaken as junctions, with no tank: Zuba, Giri junction.\n"
+  road_rows = "Zuba,Giri junction,20\nGIRI JUNCTION,kuje,25\nDepot,zuba,15\n"
+  with_rows("Kuje,1000,100,190,,5,10,\n", road_rows, () => {
+    expect run("--tanker 1000 --start 2027-01-07") == CommandResult { stdout }
+  })
+}
