@@ -827,3 +827,44 @@ test "each junction is named once, as the roads first have it" with scenarios {
     expect run("--tanker 1000 --start 2027-01-07") == CommandResult { stdout }
   })
 }
+
+type Village = abaji | bwari | dobi | giri | zuba
+
+// `has_tank` says which villages' rows reached the sheet of towers. The roads form a ring through
+// the depot and Kuje, so that any village can be a junction.
+test "every place on the roads is the depot, a tank or a printed junction" (
+  visited: List<(Village, Bool)>,
+  has_tank: [Bool; 5],
+) with scenarios {
+  var ring = List<Text>(), junctions = List<Text>(), tower_rows = "Kuje,1000,100,140,,5,10,\n"
+  for (village, is_loud) in visited {
+    if ring.any(name => name.lower_ascii() == village.name) { continue }
+    name = if is_loud { village.name.upper_ascii() } else { Text(village.name) }
+    ring.push(name)
+    if has_tank[Int(village)] {
+      tower_rows += "{village.name},1000,100,900,,5,10,\n"
+    } else {
+      junctions.push(name)
+    }
+  }
+
+  var road_rows = "", from = "depot"
+  for to in ring + ["Kuje"] {
+    road_rows += "{from},{to},10\n"
+    from = to.lower_ascii()
+  }
+
+  with_rows(tower_rows, road_rows + "Kuje,depot,15\n", () => {
+    result = run("--tanker 1000 --start 2027-01-07")
+    tanks = (result.stdout.cut_text("TANKS").1 else "").cut_text("AT RISK").0
+    expect ring.all(name => junctions.has(name) != tanks.contains("\n{name.lower_ascii()} "))
+
+    // Kuje is low already, and its entry comes last but for the junctions.
+    var ending = "before the first run can arrive.\n"
+    if not junctions.is_empty() {
+      ending += "\nTaken as junctions, with no tank: {junctions.join(", ")}.\n"
+    }
+
+    expect result.exit_code == 1 and result.stdout.ends_with(ending)
+  })
+}
