@@ -13,6 +13,7 @@ None.
 7. Planning again with the order as one more restock leaves no tower at risk on a day when unlimited fuel would keep it safe.
 8. No minute of the driver's break is counted as loading, driving or time at a tower.
 9. Making time for one tower never costs a relay ahead of it a safe day.
+10. Every place that the roads name is the depot, is in the table of tanks, or is printed as a junction.
 
 ## Other rules that a user would notice
 - The break doesn't make the day longer. A run that it would push past the end of daylight isn't made, so a break can change the runs, the risks and the order, and not only the times.
@@ -46,6 +47,7 @@ None.
 - A risk is put down to fuel if the depot has none, or none yet, for a delivery that the tower could use, and to time if the tanker couldn't have made one. Either or both can be named, even for a tank that's too small. A late start counts as a lack of time, but whether a round trip fits in the daylight hours is judged by a whole day, less the break.
 - A tower that's out of reach is only listed if its tank is at risk.
 - A row is skipped if all the columns that are read are blank, even if another column has a remark.
+- Each junction is named once, in the order and spelling in which the roads first have it, with a row's `from` before its `to`. Junctions don't change the exit code.
 - Names ignore case, and can't have a semicolon. No tower can be named depot.
 - These are refused: a ring of relays, a reading that's above the capacity or dated after the start, a road that's listed twice in one direction, and a junction with only one neighbor, which is probably a misspelled tower.
 - Readings, burn rates and outage hours can have two decimal places. Deliveries are whole liters.

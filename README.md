@@ -113,6 +113,11 @@ order. Others are ignored, whatever their headings.
 Roads have `from`, `to` and `minutes`. An end is a tower, `depot`, or a junction with a name of your
 own. A road takes as long in both directions, unless the way back has its own row.
 
+If the roads have junctions, the plan ends by naming them, as in `Taken as junctions, with no tank:
+Zuba, Giri junction.` **Look there for a missing tower,** since one whose row is lost is taken as a
+junction, and gets no fuel. Ditto marks (`"`) that are typed into the CSV can lose a row in that way.
+A lost tower that has no roads can't be noticed.
+
 ## Reading the plan
 
 - An outage may come before the tanker does, so each delivery is made by the day before it's needed.
@@ -189,6 +194,7 @@ days' fuel above its reserve. Its *room* is what's sure to fit on top of all of 
 - A run that waits for the break starts as soon as it ends. A plan with a break has the same stops and
   risks as one whose days are that much shorter.
 - The order of stops within a day, and which towers get top-ups.
+- Every place that the roads name is the depot, is in the table of tanks, or is printed as a junction.
 - The quickest drives and which towers are behind which, each against a plain search.
 - Reading the sheets, the options and the clock, projecting an old reading, the days that a tank may be
   dry, the other reasons for a risk, the printing and the exit codes.

@@ -142,5 +142,10 @@ pub fn text(plan: Plan, risks: [Risk], order: Order?, start: time.Date) -> Text 
 
   for risk in risks { sections.push(risk_entry(plan, risk, start)) }
   if risks.is_empty() { sections.push("None.\n") }
+  junctions = plan.district.roads.junctions
+  if not junctions.is_empty() {
+    sections.push("Taken as junctions, with no tank: {junctions.join(", ")}.\n")
+  }
+
   sections.join("\n")
 }

@@ -8,7 +8,8 @@ import ./sheet { Mistake, Name, Row }
 pub type Site = depot | tower(Int)
 
 // The depot is place 0, and tower n is place n + 1. A drive is none if no road leads there.
-pub type Roads { minutes: List<List<Size?>> }
+// `junctions` has the other places, in the order and spelling in which the sheet first has them.
+pub type Roads { minutes: List<List<Size?>>, pub readonly junctions: List<Text> }
 
 pub const depot_name = "depot"
 
@@ -40,11 +41,11 @@ pub fn Roads.drive(self, from: Site, to: Site) -> Int {
 }
 
 // A name that's neither a tower nor the depot is a junction. A junction with one neighbor leads
-// nowhere, so it's much more likely to be a misspelled tower.
-fn number_places(rows: [Row<RoadRow>], tower_names: [Text]) -> Map<Text, Int> {
+// nowhere, so it's much more likely to be a misspelled tower. Returns each place's number, and the
+// junctions' names.
+fn number_places(rows: [Row<RoadRow>], tower_names: [Text]) -> (Map<Text, Int>, List<Text>) {
   var places = Map.of_pairs([(Text(depot_name), 0)]), neighbors = Map<Text, Set<Text>>()
   for tower, name in tower_names { places[unicode.name_key(name)] = tower + 1 }
-  site_count = places.size
   for row in rows {
     from = unicode.name_key(row.cells.from)
     to = unicode.name_key(row.cells.to)
@@ -60,17 +61,22 @@ fn number_places(rows: [Row<RoadRow>], tower_names: [Text]) -> Map<Text, Int> {
     fail Mistake { line: 1, message: "no road leads to the place named {depot_name}" }
   }
 
+  var junctions = List<Text>()
   for row in rows {
     for name in [row.cells.from, row.cells.to] {
       key = unicode.name_key(name)
-      if places.get_or_insert(key, places.size) >= site_count and neighbors[key].size < 2 {
+      if places.has(key) { continue }
+      if neighbors[key].size < 2 {
         message = "{name} isn't a tower, the depot or a junction of two roads"
         fail Mistake { line: row.line, message }
       }
+
+      places[key] = places.size
+      junctions.push(name)
     }
   }
 
-  places
+  (places, junctions)
 }
 
 // A road takes as long in both directions, unless the way back has a row of its own.
@@ -95,7 +101,7 @@ fn one_way_roads(rows: [Row<RoadRow>], places: Map<Text, Int>) -> Map<(Int, Int)
 
 pub fn read(text: Str, tower_names: [Text]) -> Roads {
   rows = sheet.rows<RoadRow>(text)
-  places = number_places(rows, tower_names)
+  (places, junctions) = number_places(rows, tower_names)
   roads = one_way_roads(rows, places)
   network = graph.Network.from_edges(places.size, roads.keys())
     else panic("every end of a road has a number")
@@ -107,5 +113,5 @@ pub fn read(text: Str, tower_names: [Text]) -> Roads {
     List.filled_by(site_count, to => paths.cost(to).map(cost => Size(cost)))
   })
 
-  Roads { minutes }
+  Roads { minutes, junctions }
 }
