@@ -868,3 +868,23 @@ test "every place on the roads is the depot, a tank or a printed junction" (
     expect result.exit_code == 1 and result.stdout.ends_with(ending)
   })
 }
+
+test "a reading with last year's date is refused" with scenarios {
+  tower_rows = "Kuje,1000,100,950,2026-01-06,5,10,Abaji\nAbaji,1000,100,300,,5,10,\n"
+  with_rows(tower_rows, "depot,Kuje,60\nKuje,Abaji,30\n", () => {
+    expect run("--tanker 2000 --start 2027-01-07 --stock 800") == refusal(
+      "towers.csv, line 2: read_on is more than 90 days before the plan's start, 2027-01-07"
+    )
+  })
+}
+
+test "a reading can be 90 days old, and no more" with scenarios {
+  with_rows("Kuje,1000,100,900,2026-10-09,2,2,\n", "depot,Kuje,60\n", () => {
+    result = run("--tanker 1000 --start 2027-01-07")
+    expect result.exit_code == 0
+    expect result.stdout.contains(
+      "Kuje            0         4      100    540          0  484  -\n"
+    )
+    expect run("--tanker 1000 --start 2027-01-08").exit_code == 2
+  })
+}
