@@ -45,3 +45,16 @@ test mistake_in {
   "A\u{1b},100,10,50,,3,10,"               => "2: name: can't have a control character"
   "A,1,000,10,50,,3,10,"                   => "2: a row has a different number of cells than the header"
 }
+
+type Age = Int where -400 <= it <= 4000
+
+test "a reading is only used if it's from the 90 days up to the start" (age: Age, days_later: u16) {
+  first = start.plus_days(days_later) else panic("the date is in range")
+  read_on = first.plus_days(-age) else panic("the date is in range")
+  text = heading + "A,1000,100,500,,3,10,\nB,1000,100,500,{read_on},1,2,"
+  if 0 <= age <= 90 {
+    expect read(text, first)[1].tank.opening == (500 - 2 * age) * liter
+  } else {
+    expect read(text, first) fails Mistake { line: 3, .. }
+  }
+}
