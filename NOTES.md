@@ -49,6 +49,6 @@ None.
 - A row is skipped if all the columns that are read are blank, even if another column has a remark.
 - Each junction is named once, in the order and spelling in which the roads first have it, with a row's `from` before its `to`. Junctions don't change the exit code.
 - Names ignore case, and can't have a semicolon. No tower can be named depot.
-- These are refused: a ring of relays, a reading that's above the capacity or dated after the start, a road that's listed twice in one direction, and a junction with only one neighbor, which is probably a misspelled tower.
+- These are refused: a ring of relays, a reading that's above the capacity, dated after the start or dated more than 90 days before it, a road that's listed twice in one direction, and a junction with only one neighbor, which is probably a misspelled tower.
 - Readings, burn rates and outage hours can have two decimal places. Deliveries are whole liters.
 - To keep sums from overflowing, an amount can be at most a billion liters, a burn rate a million liters an hour, and a road a million minutes.

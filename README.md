@@ -105,7 +105,7 @@ order. Others are ignored, whatever their headings.
 | `name` | the tower's name |
 | `capacity`, `reserve` | in whole liters |
 | `reading` | the liters in the tank at the start of the day `read_on` |
-| `read_on` | YYYY-MM-DD, or blank for the plan's first day |
+| `read_on` | YYYY-MM-DD, at most 90 days before the plan's first day, or blank for that day |
 | `burn_per_hour` | liters an hour while the generator runs |
 | `outage_hours` | the hours a day that the grid is expected to be down |
 | `relays_for` | the towers that send their traffic through this one, with `;` between them, or blank |

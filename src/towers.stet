@@ -10,6 +10,9 @@ import ./tank { Liters, Tank, liter }
 // `behind` has the towers that depend on this one, directly or through other relays.
 pub data Tower { name: Text, tank: Tank, behind: List<Int> }
 
+// An older reading is likely to have a mistyped date, and would be taken as an empty tank.
+const max_age_days = 90
+
 type Hundredths = Decimal(2)
 type Reading = Hundredths where 0 <= it <= 1_000_000_000
 
@@ -44,6 +47,11 @@ fn tank_at(start: time.Date, row: TowerRow, line: Int) -> Tank {
 
   if age_days < 0 {
     fail Mistake { line, message: "read_on is after the plan's start, {start}" }
+  }
+
+  if age_days > max_age_days {
+    message = "read_on is more than {max_age_days} days before the plan's start, {start}"
+    fail Mistake { line, message }
   }
 
   daily_burn = row.burn_per_hour.units * row.outage_hours.units

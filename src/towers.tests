@@ -12,7 +12,7 @@ test "a day's burn is the rate times the outage, exactly" {
 }
 
 test "an old reading is projected to the start, and stops at empty" {
-  towers = read(heading + "A,1000,100,500,2027-01-04,3,10,\nB,1000,100,500,0001-01-01,3,10,", start)
+  towers = read(heading + "A,1000,100,500,2027-01-04,3,10,\nB,1000,100,500,2026-10-09,3,10,", start)
   expect towers.map(tower => tower.tank.opening) == [410 * liter, 0]
 }
 
@@ -34,6 +34,7 @@ test mistake_in {
   "A,100,100,50,,3,10,"                    => "2: the reserve has to be less than the capacity"
   "A,100,10,100.01,,3,10,"                 => "2: the reading is more than the capacity"
   "A,100,10,50,2027-01-08,3,10,"           => "2: read_on is after the plan's start, 2027-01-07"
+  "A,100,10,50,0001-01-01,3,10,"           => "2: read_on is more than 90 days before the plan's start, 2027-01-07"
   "A,100,10,50,,3,10,\na,100,10,50,,3,10," => "3: a is listed twice"
   "Depot,100,10,50,,3,10,"                 => "2: a tower can't be named depot"
   "A,100,10,50,,3,24.5,"                   => "2: outage_hours: must be 0 to 24"
