@@ -77,3 +77,16 @@ test purpose {
   Stop { tower: 0, liters: 1500, top_up: 1500 } => "top-up"
   Stop { tower: 0, liters: 1500, top_up: 20 }   => "1,480 needed + 20 top-up"
 }
+
+test "every order, and nothing else, is followed by the advice to plan again" (seed: u64) {
+  plan = plan_runs(crowded_district(seed))
+  risks = risk.all(plan)
+  to_order = order.needed(plan.district, risks)
+  lines = text(plan, risks, to_order, start).lines()
+  advice =
+    "Plan again now with that as a --restock, since it may change the runs from the first day."
+  expect lines.count(line => line == advice) == if to_order is none { 0 } else { 1 }
+  for at in 1..lines.size {
+    expect (lines[at] == advice) == lines[at - 1].starts_with("Order ")
+  }
+}
