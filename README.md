@@ -55,9 +55,10 @@ aren't, and the plan says what to order:
     Loaded 2,000 L = delivered 2,000 L + returned 0 L.
     The depot has 0 L left of 2,000 L.
     Order 1,115 L more, to be at the depot by the start of Sun 17 Jan.
+    Plan again now with that as a --restock, since it may change the runs from the first day.
 
 The printed runs don't count on the order, and leave three towers at risk before it comes. So **plan
-again before the first run,** here with `--stock 2000 --restock 2027-01-17:1115`. Now the relays
+again at once,** here with `--stock 2000 --restock 2027-01-17:1115`. Now the relays
 Gwagwalada and Kwali leave some of the early fuel to the others, and no tower is at risk:
 
     Run  Day         Time   Place       Liters

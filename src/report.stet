@@ -79,9 +79,10 @@ fn fuel_totals(plan: Plan, start: time.Date) -> Text {
   text
 }
 
-fn order_line(order: Order?, start: time.Date) -> Text {
+fn order_lines(order: Order?, start: time.Date) -> Text {
   Order { day, liters } = order else return ""
   "Order {liters.with_commas()} L more, to be at the depot by the start of {day_name(start, day)}.\n"
+    + "Plan again now with that as a --restock, since it may change the runs from the first day.\n"
 }
 
 // Levels are rounded down and burns up, so that no tank looks safer than it is.
@@ -134,7 +135,7 @@ pub fn text(plan: Plan, risks: [Risk], order: Order?, start: time.Date) -> Text 
     "RUNS from {day_name(start, 0)} {start.year}{ready} to {day_name(start, plan_days - 1)}\n"
       + break_line(tanker.driver_break),
     if plan.runs.is_empty() { "None.\n" } else { runs_table(plan, start) },
-    fuel_totals(plan, start) + order_line(order, start),
+    fuel_totals(plan, start) + order_lines(order, start),
     "TANKS, in liters\n",
     tanks_table(plan, start),
     "AT RISK through {day_name(start, watched_days - 1)}\n",
