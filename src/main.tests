@@ -933,3 +933,23 @@ test "an order that changes the first day's runs says to plan again now" with sc
     expect restocked.exit_code == 0 and restocked.stdout.contains("1  Thu 7 Jan ")
   })
 }
+
+test "a break with no minute of daylight is refused" with scenarios {
+  given = each("01:00-02:00", "06:00-07:00", "18:00-19:00")
+  with_rows("Kuje,1000,100,190,,5,10,\n", "depot,Kuje,280\n", () => {
+    result = run("--tanker 1000 --start 2027-01-07 --break {given}")
+    expect result.exit_code == 2 and result.stdout == "" and result.stderr.contains("--break")
+  })
+}
+
+test "a break with one minute of daylight is allowed for" with scenarios {
+  (given, expected) = each(
+    ("17:59-19:00", in_time_for_kuje("", "07:00", "08:30", "10:00")),
+    ("06:00-07:01", in_time_for_kuje("", "07:01", "08:31", "10:01")),
+  )
+  stdout =
+    expected.stdout.replace("Wed 20 Jan\n", "Wed 20 Jan\nThe driver's break is {given} each day.\n")
+  with_low_tower(() => {
+    expect run("--tanker 1000 --start 2027-01-07 --break {given}") == CommandResult { stdout }
+  })
+}
