@@ -953,3 +953,26 @@ test "a break with one minute of daylight is allowed for" with scenarios {
     expect run("--tanker 1000 --start 2027-01-07 --break {given}") == CommandResult { stdout }
   })
 }
+
+type Hour = Int where 0 <= it < 24
+
+// These are whole hours, so that a break often just touches the daylight.
+test "a break is accepted exactly if it takes some of the daylight that's given" (
+  hours: [Hour; 4],
+  ready: MinuteOfDay,
+) with scenarios {
+  [daylight, pause] = [hours[..2], hours[2..]].map(pair => pair.sorted().map(hour => 60 * hour))
+    else panic("there are two spans")
+  spans = [daylight, pause].map(span => span.map(minute => report.clock(minute)).join("-"))
+  var takes_daylight = false
+  for minute in pause[0]..pause[1] {
+    if daylight[0] <= minute < daylight[1] { takes_daylight = true }
+  }
+
+  with_low_tower(() => {
+    result =
+      run("--tanker 1000 --ready {report.clock(ready)} --break {spans[1]} --daylight {spans[0]}")
+    expect (result.exit_code == 2) == not takes_daylight
+    expect result.stdout.contains("The driver's break is {spans[1]}") == takes_daylight
+  })
+}
