@@ -1,7 +1,8 @@
 # Notes
 
 ## Open questions
-None.
+1. A stop is to be brought forward when that costs no tower anything. Rule 4 goes further, so it's also brought forward for a relay when that costs a lower rank safe days, even in an unrelated chain and even more days than the relay gains. Is that wanted?
+2. By rule 4, time that's made goes first to a higher rank at risk, even for a few liters that save it no day. If that leaves a lower tower with no gain, the stop isn't moved. Should the lower tower get the time?
 
 ## Rules that must always hold
 1. Every liter that's loaded is delivered or brought back, and the tanker never loads more than it holds or than the depot has. No liter is loaded before it has reached the depot.
@@ -17,7 +18,7 @@ None.
 
 ## Other rules that a user would notice
 - The break doesn't make the day longer. A run that it would push past the end of daylight isn't made, so a break can change the runs, the risks and the order, and not only the times.
-- A break may be partly or wholly outside the daylight hours, and only the part inside them takes any time. One that covers them all leaves no runs.
+- A break may be partly outside the daylight hours, and only the part inside them takes any time. One that covers them all leaves no runs.
 - A stop is only brought forward to make time if that saves a tower a low or a dry day. What doesn't fit on the earlier run comes later, even if that takes a run for one liter.
 - When a stop is brought forward, the run's other stops may join their towers' next deliveries, if that costs them nothing.
 - A lower rank can lose safe days when a stop is brought forward for a relay, but only if the relay's rank would be saved fewer days without that.

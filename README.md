@@ -42,7 +42,8 @@ With `--break 13:00-14:00`, the second line is `The driver's break is 13:00-14:0
 driving or a stop that's under way pauses at 13:00 and goes on at 14:00, and the printed times allow
 for that. An arrival or a return at 13:00 exactly keeps its time, and a run that would start from 13:00
 to 13:59 starts at 14:00. Runs still have to end in daylight, so a day has less time for them. The
-option can only be given once.
+option can only be given once. Times are on the 24-hour clock, and a break that has no minute within
+the daylight hours is refused.
 
 The exit code is 0 if every tower is safe, 1 if any is at risk, 2 for a mistake in the input, and 3 if
 the plan couldn't be written.

@@ -131,6 +131,16 @@ fn refuse_second_break() {
   }
 }
 
+// A break at night is likely to be meant for the afternoon, as 01:00 for 1 pm.
+fn refuse_night_break(options: Options) {
+  hours = options.driver_break else return
+  daylight = options.daylight
+  if hours.pause.ends <= daylight.first or daylight.last <= hours.pause.begins {
+    message: LogLine = "--break {hours} has no minute within the daylight hours, {daylight}"
+    fail cli.invalid("diesel-runs", message)
+  }
+}
+
 fn read_span(text: Str) -> (MinuteOfDay, MinuteOfDay)? {
   (from, to) = text.cut('-')
   (first, last) = (try read_minute(from), try read_minute(try to))
@@ -198,6 +208,7 @@ fn main() -> u8 {
 
   options = cli.read<Options>("diesel-runs") catch e { return cli.report(e) }
   refuse_second_break() catch e { return cli.report(e) }
+  refuse_night_break(options) catch e { return cli.report(e) }
   (start, earliest) = if options.start is some(day) { (day, 0) } else { now_in_nigeria() }
   ready_minute = options.ready?.minute else earliest
   restocks = restocks_by_day(options, start) catch e { return cli.report(e) }
