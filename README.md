@@ -201,8 +201,9 @@ days' fuel above its reserve. Its *room* is what's sure to fit on top of all of 
 - Reading the sheets, the options and the clock, projecting an old reading, the days that a tank may be
   dry, the other reasons for a risk, the printing and the exit codes.
 
-A thousand towers take about a second. Finding an order takes dozens of plans, so a short plan of 300
-towers takes a few seconds, and can take much longer if it has many relays or very long chains of them.
+A thousand towers take about a second, and longer if their relays form very long chains. Finding an
+order takes dozens of plans, so a short plan of 300 towers takes a few seconds, and can take much
+longer if many relays are at risk.
 
 ## What the planner can miss
 
