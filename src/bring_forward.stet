@@ -2,6 +2,7 @@
 // That can add to the time on the road, so shortening doesn't find it.
 import ./district { District }
 import ./give_way { first_passed_over, give_way }
+import ./harm { loses_a_day }
 import ./priority { Need, chances }
 import ./schedule { Schedule, Stop }
 import ./shorten { Offer }
@@ -156,10 +157,4 @@ fn use_time(
   urgent.protect(edit trial, district, [need.tower])
   loses_a_day(district, need.tower, before, trial)
     and not loses_a_day(district, need.tower, trial, before)
-}
-
-// Whether `schedule` leaves the tower low or dry on a day when `other` doesn't.
-pub fn loses_a_day(district: District, tower: Int, schedule: Schedule, other: Schedule) -> Bool {
-  tank = district.towers[tower].tank
-  tank.is_worse(tank.mornings(schedule.deliveries(tower)), tank.mornings(other.deliveries(tower)))
 }

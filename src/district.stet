@@ -44,6 +44,14 @@ pub data District {
 // A higher rank is protected first.
 pub fn District.rank(self, tower: Int) -> Int { @towers[tower].behind.size }
 
+// Groups the towers by rank, highest first. A relay always comes before a tower behind it, since it
+// has all of that tower's dependents and one more.
+pub fn District.ranks(self) -> List<List<Int>> {
+  var by_rank = List.filled(@towers.size, List<Int>())
+  for tower in 0..@towers.size { by_rank[@rank(tower)].push(tower) }
+  by_rank.filter(rank => not rank.is_empty()).reversed()
+}
+
 // All the fuel that has reached the depot by the start of this day, or none if there's no limit.
 pub fn District.supply(self, day: Int) -> Int? {
   claim if @stock is some(stock) {

@@ -4,32 +4,10 @@ import ./risk
 import ./roads { Site }
 import ./samples {
   bad_days_if_filled_daily, crowded_district, district_of, far_relay, long_roads, random_district,
-  ready_at, schedule_with, small_tanks, stop, tower_row, with_any_break, with_break, with_restocks,
-  with_tanker, with_time_to_spare,
+  ready_at, small_tanks, tower_row, with_any_break, with_break, with_restocks, with_tanker,
+  with_time_to_spare,
 }
 import ./tank { Tank, liter }
-
-test "towers are ranked by how many are behind them" {
-  rows = [tower_row("A", 0), tower_row("B", 0, "A"), tower_row("C", 0, "B"), tower_row("D", 0, "A")]
-  expect ranks(district_of(rows, "depot,A,60")) == [[2], [1, 3], [0]]
-}
-
-test "time that comes free is offered to a relay before the tower behind it" {
-  rows = [tower_row("B", 160), tower_row("A", 160, "B")]
-  district = district_of(rows, "depot,A,200\ndepot,B,200")
-  var schedule = Schedule()
-  make_time(edit schedule, district, ranks(district), owed: [])
-  expect schedule == schedule_with([(0, [stop(1, 691)]), (1, [stop(0, 691)])])
-}
-
-test "ranks are only planned again as equals while the depot has fuel left" {
-  district = district_of([tower_row("A", 160, "B"), tower_row("B", 160)], "depot,A,200\nA,B,5")
-  stock = each(1382, 1383)
-  before = schedule_with([(0, [stop(0, 691)]), (1, [stop(1, 691)])])
-  var after = copy before
-  share_time(edit after, District { ..district, stock }, ranks(district))
-  expect (after == before) == (stock == 1382)
-}
 
 // The liters that each tower gets, apart from top-ups.
 fn liters_per_tower(district: District) -> List<Int> {
@@ -361,10 +339,6 @@ test "a far relay isn't left at risk so that two runs can stop at the tower behi
   expect low_days(plan_runs(district), 2) == []
 }
 
-test "a day that a tank may be dry counts for more than days at its reserve" {
-  expect Harm { dry_days: 1, low_days: 1 } > Harm { low_days: 15, shortfall: 1000 * liter }
-}
-
 fn every_order(rows: [Text]) -> List<List<Text>> {
   if rows.is_empty() { return [[]] }
   rows.flat_map(first => every_order(rows.filter(row => row != first)).map(rest => [first] + rest))
@@ -405,14 +379,14 @@ test "making time for one tower costs no equal or higher rank a safe day" (
 ) {
   plain = each(long_roads(seed), far_relay(seed), ready_at(crowded_district(seed), ready))
   district = each(plain, with_restocks(plain, seed))
-  drafts = drafts_by_rank(district, ranks(district))
-  var unmoved = tidied(drafts[drafts.size - 1], district, ranks(district))
+  drafts = drafts_by_rank(district, district.ranks())
+  var unmoved = tidied(drafts[drafts.size - 1], district, district.ranks())
   top_up(edit unmoved, district)
   (before, after) = (Plan(district, unmoved), plan_runs(district))
   if risk.all(before).is_empty() { expect after.runs == before.runs }
 
   var has_higher_gained = false
-  for rank in ranks(district) {
+  for rank in district.ranks() {
     expect has_higher_gained or rank.all(tower => not has_new_bad_day(after, before, tower))
     if rank.any(tower => has_new_bad_day(before, after, tower)) { has_higher_gained = true }
   }

@@ -1,0 +1,26 @@
+// Measures how well a schedule protects the towers, so that a stage can tell if a change helps.
+import ./district { District }
+import ./schedule { Schedule }
+
+// How badly some towers fare. The fields are compared in order, and less is better.
+pub data Harm { dry_days: Int = 0, low_days: Int = 0, shortfall: Int = 0 }
+Harm is Ordered
+
+pub fn harm_to(towers: [Int], district: District, schedule: Schedule) -> Harm {
+  var harm = Harm {}
+  for tower in towers {
+    tank = district.towers[tower].tank
+    mornings = tank.mornings(schedule.deliveries(tower))
+    harm.dry_days += mornings.count(morning => tank.may_run_dry(morning))
+    harm.low_days += mornings.count(morning => tank.is_at_risk(morning))
+    harm.shortfall += mornings.sum(morning => tank.shortfall(morning))
+  }
+
+  harm
+}
+
+// Whether `schedule` leaves the tower low or dry on a day when `other` doesn't.
+pub fn loses_a_day(district: District, tower: Int, schedule: Schedule, other: Schedule) -> Bool {
+  tank = district.towers[tower].tank
+  tank.is_worse(tank.mornings(schedule.deliveries(tower)), tank.mornings(other.deliveries(tower)))
+}
