@@ -1,19 +1,125 @@
 // Makes time for a tower at risk, by bringing another tower's stop forward onto an earlier run.
 // That can add to the time on the road, so shortening doesn't find it.
 import ./district { District }
-import ./give_way { first_passed_over, give_way }
-import ./harm { loses_a_day }
+import ./give_way { first_passed_over, give_way, lower_stops }
+import ./harm { Harm, harm_to, loses_a_day }
 import ./priority { Need, chances }
 import ./schedule { Schedule, Stop }
 import ./shorten { Offer }
 import ./split
 import ./tank { plan_days }
+import ./tidy { finish, tidied }
 import ./timetable { runs_of }
 import ./urgent
 
-// Looks for one such move that saves a tower of this rank a low or a dry day. Each is passed to
-// `accept`, which may tidy it, and the first that it accepts is returned.
-pub fn bring_forward(
+// `drafts` has the schedule as it was after each rank was drafted.
+pub fn bring_stops_forward(
+  edit schedule: Schedule,
+  district: District,
+  ranks: [List<Int>],
+  drafts: [Schedule],
+) {
+  make_time_for_relays(edit schedule, district, ranks, drafts)
+  make_time_for_all(edit schedule, district, ranks)
+}
+
+// A lower tower's stops mustn't stand in the way of time for a relay. They only give up their
+// places if that saves the relay's rank more days.
+fn make_time_for_relays(
+  edit schedule: Schedule,
+  district: District,
+  ranks: [List<Int>],
+  drafts: [Schedule],
+) {
+  var has_changed = false
+  for at, rank in ranks[..ranks.size - 1] {
+    if harm_to(rank, district, schedule) == Harm {} { continue }
+    var trials = List<Schedule>()
+    if after_all_moves(schedule, district, ranks, at) is some(trial) { trials.push(trial) }
+
+    // The rank's own draft has runs that no lower tower shaped, but lacks what higher ranks gained.
+    lower = lower_stops(schedule, district, rank[0])
+    if not lower.is_empty() {
+      var alone = if has_changed { copy schedule } else { copy drafts[at] }
+      for (day, tower) in lower { alone.cancel(day, tower) }
+      if after_displacing_lower(schedule, district, ranks, at, alone) is some(trial) {
+        trials.push(trial)
+      }
+    }
+
+    // Only days count, since a smaller shortfall isn't worth a lower tower's place. A tie goes to
+    // the first trial, which didn't displace them.
+    schedule = copy trials.min_by(trial => harm_to(rank, district, trial).bad_days()) else continue
+    has_changed = true
+  }
+}
+
+fn make_time_for_all(edit schedule: Schedule, district: District, ranks: [List<Int>]) {
+  // This ends, because each change saves a rank a day, and only a lower rank can lose one.
+  loop {
+    before = copy schedule
+    for at in 0..ranks.size {
+      schedule = after_all_moves(schedule, district, ranks, at) else continue
+    }
+
+    if schedule == before { return }
+  }
+}
+
+// Makes the moves for the rank `at` in `alone`, which has no stops of a lower rank. The lower stops
+// of `schedule` then get back as much as still fits. Returns none unless that's a gain.
+fn after_displacing_lower(
+  schedule: Schedule,
+  district: District,
+  ranks: [List<Int>],
+  at: Int,
+  alone: Schedule,
+) -> Schedule? {
+  upper_ranks = ranks[..at + 1]
+  var moved = try after_all_moves(tidied(alone, district, upper_ranks), district, upper_ranks, at)
+  for (day, tower) in reverse lower_stops(schedule, district, ranks[at][0]) {
+    lost = schedule.deliveries(tower)[day] - moved.deliveries(tower)[day]
+    liters = moved.in_stock(district, day, lost)
+    urgent.squeeze_in(edit moved, district, day, Stop { tower, liters })
+  }
+
+  trial = tidied(moved, district, ranks)
+  if is_gain(district, upper_ranks, trial, schedule) { trial } else { none }
+}
+
+// Brings stops forward for as long as the rank `at` gains by it, or returns none if it never does.
+// A move is judged once it's finished, since a higher rank has the first right to the time.
+fn after_all_moves(
+  schedule: Schedule,
+  district: District,
+  ranks: [List<Int>],
+  at: Int,
+) -> Schedule? {
+  var moved = try after_one_move(schedule, district, ranks[at], (edit trial) => {
+    finish(edit trial, district, ranks)
+    is_gain(district, ranks[..at + 1], trial, schedule)
+  })
+
+  // The tower that gained may no longer need its later stop.
+  tidy = tidied(moved, district, ranks)
+  if not any_loses(district, ranks, tidy, moved) { moved = tidy }
+  after_all_moves(moved, district, ranks, at) else moved
+}
+
+// Whether `trial` saves the last of these ranks a day, and costs none of them one.
+fn is_gain(district: District, ranks: [List<Int>], trial: Schedule, before: Schedule) -> Bool {
+  any_loses(district, ranks.last_items(1), before, trial)
+    and not any_loses(district, ranks, trial, before)
+}
+
+// Whether `schedule` leaves any tower of these ranks low or dry on a day when `other` doesn't.
+fn any_loses(district: District, ranks: [List<Int>], schedule: Schedule, other: Schedule) -> Bool {
+  ranks.any(rank => rank.any(tower => loses_a_day(district, tower, schedule, other)))
+}
+
+// Looks for one stop whose move saves a tower of this rank a low or a dry day. Each such schedule
+// is passed to `accept`, which may tidy it, and the first that it accepts is returned.
+fn after_one_move(
   schedule: Schedule,
   district: District,
   rank: [Int],

@@ -6,6 +6,8 @@ import ./schedule { Schedule }
 pub data Harm { dry_days: Int = 0, low_days: Int = 0, shortfall: Int = 0 }
 Harm is Ordered
 
+pub fn Harm.bad_days(self) -> (Int, Int) { (@dry_days, @low_days) }
+
 pub fn harm_to(towers: [Int], district: District, schedule: Schedule) -> Harm {
   var harm = Harm {}
   for tower in towers {
