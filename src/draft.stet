@@ -15,7 +15,7 @@ pub fn drafts_by_rank(district: District, ranks: [List<Int>]) -> List<Schedule> 
   for at, rank in ranks {
     towers.extend(rank)
     urgent.protect(edit schedule, district, rank)
-    make_time(edit schedule, district, ranks[..at + 1], owed: towers)
+    shorten_while_it_helps(edit schedule, district, ranks[..at + 1], owed_towers: towers)
     share_time(edit schedule, district, ranks[..at + 1])
     drafts.push(schedule)
   }
@@ -25,14 +25,19 @@ pub fn drafts_by_rank(district: District, ranks: [List<Int>]) -> List<Schedule> 
 
 // Shortens the runs and offers the saved time to the ranks in order, for as long as that helps,
 // with a higher rank counting first. Shorter runs tend to fill the early days, so they're only kept
-// if they do help.
-fn make_time(edit schedule: Schedule, district: District, ranks: [List<Int>], owed: [Int]) {
+// if they do help. Lower ranks only give way to `owed_towers`.
+fn shorten_while_it_helps(
+  edit schedule: Schedule,
+  district: District,
+  ranks: [List<Int>],
+  owed_towers: [Int],
+) {
   loop {
     harms = ranks.map(rank => harm_to(rank, district, schedule))
     if harms.all(harm => harm == Harm {}) { return }
     var trial = copy schedule
     shorten(edit trial, district)
-    meet_needs(edit trial, district, ranks, owed)
+    meet_needs(edit trial, district, ranks, owed_towers)
     if ranks.map(rank => harm_to(rank, district, trial)) >= harms { return }
     schedule = trial
   }
@@ -48,9 +53,11 @@ fn share_time(edit schedule: Schedule, district: District, ranks: [List<Int>]) {
   // Short fuel is never shared between ranks.
   if schedule.in_stock(district, plan_days - 1, 1) == 0 { return }
 
+  // No tower is owed another's place in this trial. Giving way goes by the real ranks, so it would
+  // bring back the crowding.
   var trial = Schedule()
   urgent.protect(edit trial, district, towers)
-  make_time(edit trial, district, [towers], owed: [])
+  shorten_while_it_helps(edit trial, district, [towers], owed_towers: [])
   is_fair = ranks[..ranks.size - 1].all(rank => rank.all(tower => {
     tank = district.towers[tower].tank
     tank.first_worse_day(trial.deliveries(tower), schedule.deliveries(tower)) is none
@@ -58,6 +65,6 @@ fn share_time(edit schedule: Schedule, district: District, ranks: [List<Int>]) {
 
   if is_fair and harm_to(towers, district, trial) < harm {
     schedule = trial
-    make_time(edit schedule, district, ranks, owed: towers)
+    shorten_while_it_helps(edit schedule, district, ranks, owed_towers: towers)
   }
 }

@@ -4,7 +4,7 @@ test "time that comes free is offered to a relay before the tower behind it" {
   rows = [tower_row("B", 160), tower_row("A", 160, "B")]
   district = district_of(rows, "depot,A,200\ndepot,B,200")
   var schedule = Schedule()
-  make_time(edit schedule, district, district.ranks(), owed: [])
+  shorten_while_it_helps(edit schedule, district, district.ranks(), owed_towers: [])
   expect schedule == schedule_with([(0, [stop(1, 691)]), (1, [stop(0, 691)])])
 }
 

@@ -14,13 +14,18 @@ fn protect_in_order(edit schedule: Schedule, district: District, ranks: [List<In
   for rank in ranks { urgent.protect(edit schedule, district, rank) }
 }
 
-// Offers what's free, and has other stops give way until none of `owed` is passed over.
-pub fn meet_needs(edit schedule: Schedule, district: District, ranks: [List<Int>], owed: [Int]) {
+// Offers what's free, and has other stops give way until none of `owed_towers` is passed over.
+pub fn meet_needs(
+  edit schedule: Schedule,
+  district: District,
+  ranks: [List<Int>],
+  owed_towers: [Int],
+) {
   // This ends, because each time around a tower gains fuel, and only a lower rank or a later day of
   // its own loses any.
   loop {
     protect_in_order(edit schedule, district, ranks)
-    need = first_passed_over(schedule, district, owed) else return
+    need = first_passed_over(schedule, district, owed_towers) else return
     give_way(edit schedule, district, need)
   }
 }
@@ -29,7 +34,7 @@ pub fn meet_needs(edit schedule: Schedule, district: District, ranks: [List<Int>
 pub fn finish(edit schedule: Schedule, district: District, ranks: [List<Int>]) {
   towers = ranks.flat_map(rank => rank)
   loop {
-    meet_needs(edit schedule, district, ranks, owed: towers)
+    meet_needs(edit schedule, district, ranks, owed_towers: towers)
     settle_splits(edit schedule, district)
     rescue_first(edit schedule, district)
 
