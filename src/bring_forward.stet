@@ -1,11 +1,10 @@
 // Makes time for a tower at risk, by bringing another tower's stop forward onto an earlier run.
 // That can add to the time on the road, so shortening doesn't find it.
 import ./district { District }
-import ./give_way { first_passed_over, give_way, lower_stops }
+import ./give_way { first_passed_over, give_way }
 import ./harm { Harm, harm_to, loses_a_day }
 import ./priority { Need, chances }
-import ./schedule { Schedule, Stop }
-import ./shorten { Offer }
+import ./schedule { Offer, Schedule, Stop, next_delivery }
 import ./split
 import ./tank { plan_days }
 import ./tidy { finish, tidied }
@@ -38,7 +37,7 @@ fn make_time_for_relays(
     if after_all_moves(schedule, district, ranks, at) is some(trial) { trials.push(trial) }
 
     // The rank's own draft has runs that no lower tower shaped, but lacks what higher ranks gained.
-    lower = lower_stops(schedule, district, rank[0])
+    lower = schedule.lower_stops(district, rank[0])
     if not lower.is_empty() {
       var alone = if has_changed { copy schedule } else { copy drafts[at] }
       for (day, tower) in lower { alone.cancel(day, tower) }
@@ -77,10 +76,10 @@ fn after_displacing_lower(
 ) -> Schedule? {
   upper_ranks = ranks[..at + 1]
   var moved = try after_all_moves(tidied(alone, district, upper_ranks), district, upper_ranks, at)
-  for (day, tower) in reverse lower_stops(schedule, district, ranks[at][0]) {
+  for (day, tower) in reverse schedule.lower_stops(district, ranks[at][0]) {
     lost = schedule.deliveries(tower)[day] - moved.deliveries(tower)[day]
     liters = moved.in_stock(district, day, lost)
-    urgent.squeeze_in(edit moved, district, day, Stop { tower, liters })
+    moved.squeeze_in(district, day, Stop { tower, liters })
   }
 
   trial = tidied(moved, district, ranks)
@@ -178,8 +177,7 @@ fn movable_stops(schedule: Schedule, district: District, day: Int) -> List<Movab
   for index, route in schedule.days[day] {
     for position, stop in route.stops {
       var rest = copy schedule
-      _ = rest.days[day][index].stops.remove(position)
-      rest.days[day].retain(left => not left.stops.is_empty())
+      rest.cancel_stop(day, index, position)
       offers = offers_before(rest, district, day, index, stop)
       if offers.is_empty() { continue }
       found.push(Movable { tower: stop.tower, rest, offers })
@@ -204,7 +202,7 @@ fn movable_stops(schedule: Schedule, district: District, day: Int) -> List<Movab
 fn put_off(edit schedule: Schedule, district: District, day: Int, stops: [Stop]) -> Bool {
   var has_joined = false
   for Stop { tower, liters, .. } in stops {
-    to = split.next_delivery(schedule.deliveries(tower), day) else continue
+    to = next_delivery(schedule.deliveries(tower), day) else continue
     if split.make(edit schedule, district, split.Move { tower, from: day, to, liters }) {
       has_joined = true
     }

@@ -2,11 +2,10 @@
 // after the lower ranks have been given their places.
 import ./district { District }
 import ./priority { Need, chances, passed_over }
-import ./schedule { Schedule, Stop }
+import ./schedule { Schedule, Stop, next_delivery }
 import ./split
 import ./tank { plan_days }
 import ./timetable { runs_of }
-import ./urgent
 
 // The highest rank comes first, and within it the earliest risk. A stop goes as late as it can.
 fn turn(district: District, need: Need) -> (Int, Int, Int) {
@@ -22,7 +21,7 @@ pub fn first_passed_over(schedule: Schedule, district: District, towers: [Int]) 
 
 // Brings the tower more on the need's day. Only lower ranks, and its own later days, get less.
 pub fn give_way(edit schedule: Schedule, district: District, need: Need) {
-  lower = lower_stops(schedule, district, need.tower)
+  lower = schedule.lower_stops(district, need.tower)
   for (day, tower) in lower.filter(((day, _)) => day == need.day) {
     if schedule.slots(district, day, need.tower).sum(slot => slot.spare) >= need.liters { break }
     schedule.cancel(day, tower)
@@ -39,7 +38,7 @@ pub fn give_way(edit schedule: Schedule, district: District, need: Need) {
   var without_late = copy schedule
   for day in need.due..plan_days { without_late.cancel(day, need.tower) }
   liters = without_late.in_stock(district, need.day, need.liters)
-  urgent.squeeze_in(edit schedule, district, need.day, Stop { tower: need.tower, liters })
+  schedule.squeeze_in(district, need.day, Stop { tower: need.tower, liters })
   if schedule.deliveries(need.tower)[need.day] == before[need.day] {
     panic("a tower that was passed over has a slot once the lower ranks give way")
   }
@@ -64,14 +63,14 @@ pub fn split_for_waiting(edit schedule: Schedule, district: District, towers: [I
   // between those of their own late deliveries. So only one of them is tried.
   var tried = Set<(Int, Int?, Int?)>()
   for need in needs.sorted_by(need => turn(district, need)) {
-    late = split.next_delivery(schedule.deliveries(need.tower), need.due - 1)
+    late = next_delivery(schedule.deliveries(need.tower), need.due - 1)
     late_supply = if late is some(day) { district.supply(day) } else { none }
     if not tried.add((district.rank(need.tower), district.supply(need.day), late_supply)) {
       continue
     }
 
     if split_for(edit schedule, district, need, given_up: []) { return true }
-    lower = lower_stops(schedule, district, need.tower)
+    lower = schedule.lower_stops(district, need.tower)
     if split_for(edit schedule, district, need, given_up: lower) { return true }
   }
 
@@ -94,23 +93,11 @@ fn split_for(
   wanted = Stop { tower: need.tower, liters: need.liters }
   _ = split.free_fuel(edit trial, district, need.day, wanted)
   liters = trial.in_stock(district, need.day, need.liters)
-  urgent.squeeze_in(edit trial, district, need.day, Stop { ..wanted, liters })
+  trial.squeeze_in(district, need.day, Stop { ..wanted, liters })
   trim_to_fit(edit trial, district, need.tower)
   has_more = trial.deliveries(need.tower)[need.day] > schedule.deliveries(need.tower)[need.day]
   if has_more { schedule = trial }
   has_more
-}
-
-// The day and the tower of each stop of a lower rank, with the lowest and the latest first.
-pub fn lower_stops(schedule: Schedule, district: District, tower: Int) -> List<(Int, Int)> {
-  var found = List<(Int, Int)>()
-  for day, routes in schedule.days {
-    for stop in routes.flat_map(route => route.stops) {
-      if district.rank(stop.tower) < district.rank(tower) { found.push((day, stop.tower)) }
-    }
-  }
-
-  found.sorted_by(((day, lower)) => (district.rank(lower), -day))
 }
 
 fn trim_to_fit(edit schedule: Schedule, district: District, tower: Int) {

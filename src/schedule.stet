@@ -20,6 +20,9 @@ pub type Place =
   | new_stop(route: Int, position: Int)
   | new_route
 
+// A slot, and the liters that a tower would get in it.
+pub data Offer { slot: Slot, liters: Int }
+
 pub fn Stop.needed(self) -> Int { @liters - @top_up }
 
 pub spec data NeededStop { tower: Int, liters: Int }
@@ -104,6 +107,23 @@ pub fn Schedule.deliveries_by_tower(self) -> Map<Int, [Int; plan_days]> {
   by_tower
 }
 
+// The first day after this one that has a delivery.
+pub fn next_delivery(delivered: [Int], day: Int) -> Int? {
+  day + 1 + try delivered[day + 1..].find_where(liters => liters > 0)
+}
+
+// The day and the tower of each stop of a lower rank, with the lowest and the latest first.
+pub fn Schedule.lower_stops(self, district: District, tower: Int) -> List<(Int, Int)> {
+  var found = List<(Int, Int)>()
+  for day, routes in @days {
+    for stop in routes.flat_map(route => route.stops) {
+      if district.rank(stop.tower) < district.rank(tower) { found.push((day, stop.tower)) }
+    }
+  }
+
+  found.sorted_by(((day, lower)) => (district.rank(lower), -day))
+}
+
 // What the depot has left at the end of this day, or none if there's no limit.
 pub fn Schedule.left_after(self, district: District, day: Int) -> Int? {
   (try district.supply(day)) - @days[..day + 1].sum(routes => routes.sum(route => route.liters()))
@@ -165,10 +185,46 @@ pub fn Schedule.deliver(edit self, slot: Slot, stop: Stop) {
   }
 }
 
+// Delivers as much of `wanted` as this day has time for, in as few stops as it can.
+pub fn Schedule.squeeze_in(edit self, district: District, day: Int, wanted: Stop) {
+  var left = wanted.liters
+  while left > 0 {
+    slots = @slots(district, day, wanted.tower)
+    best = slots.min_by(slot => (-min(slot.spare, left), slot.minutes)) else return
+    liters = min(best.spare, left)
+    @deliver(best, Stop { ..wanted, liters })
+    left -= liters
+  }
+}
+
+// Adds to a tower's stop on this day. If that overloads the run, it tries moving the stop to
+// another.
+pub fn Schedule.enlarge(edit self, district: District, day: Int, extra: Stop) {
+  existing = @slots(district, day, extra.tower)
+    .filter(slot => slot.place is :existing_stop(_, _) and slot.spare >= extra.liters)
+  if existing.first() is some(slot) { return @deliver(slot, extra) }
+
+  whole = Stop { ..extra, liters: @deliveries(extra.tower)[day] + extra.liters }
+  routes_before = copy @days[day]
+  @cancel(day, extra.tower)
+  roomy = @slots(district, day, extra.tower).filter(slot => slot.spare >= whole.liters)
+  if roomy.min_by(slot => slot.minutes) is some(slot) {
+    @deliver(slot, whole)
+  } else {
+    @days[day] = routes_before
+  }
+}
+
 // This never makes a day longer, since each drive takes the quickest way.
 pub fn Schedule.cancel(edit self, day: Int, tower: Int) {
   for edit route in @days[day] { route.stops.retain(stop => stop.tower != tower) }
-  @days[day].retain(route => not route.stops.is_empty())
+  @drop_empty_routes(day)
+}
+
+// Cancels just this stop, and leaves any other that its tower has on that day.
+pub fn Schedule.cancel_stop(edit self, day: Int, route: Int, position: Int) {
+  _ = @days[day][route].stops.remove(position)
+  @drop_empty_routes(day)
 }
 
 // Takes these liters off the tower's stops on this day, and cancels any that are left with none.
@@ -184,5 +240,9 @@ pub fn Schedule.take_back(edit self, day: Int, tower: Int, liters: Int) {
     route.stops.retain(stop => stop.liters > 0)
   }
 
+  @drop_empty_routes(day)
+}
+
+fn Schedule.drop_empty_routes(edit self, day: Int) {
   @days[day].retain(route => not route.stops.is_empty())
 }

@@ -41,6 +41,12 @@ test "canceling a run's only stop cancels the run" {
   expect schedule == with_first_day([route_to(1, 300)])
 }
 
+test "canceling one stop leaves the tower's other stop on that day" {
+  var schedule = schedule_with([(0, [stop(0, 500)]), (0, [stop(1, 300), stop(0, 200)])])
+  schedule.cancel_stop(0, route: 0, position: 0)
+  expect schedule == schedule_with([(0, [stop(1, 300), stop(0, 200)])])
+}
+
 test "scheduled fuel is no longer in stock" {
   district = District { ..three_towers(0, 0, 0), stock: 800 }
   expect with_first_day([route_to(0, 500)]).in_stock(district, 0, 400) == 300

@@ -1,7 +1,7 @@
 // Tidies the deliveries that a restock splits, once the needs are met. Towers that share early fuel
 // may all be split where one would do, and shortening may have brought a later part forward.
 import ./district { District }
-import ./schedule { Schedule, Stop }
+import ./schedule { Schedule, Stop, next_delivery }
 import ./split { Move }
 import ./tank { plan_days }
 
@@ -29,7 +29,7 @@ pub fn settle_splits(edit schedule: Schedule, district: District) {
 fn later_part(schedule: Schedule, tower: Int, day: Int) -> Move? {
   delivered = schedule.deliveries(tower)
   if delivered[day] == 0 { return none }
-  later = try split.next_delivery(delivered, day)
+  later = try next_delivery(delivered, day)
   Move { tower, from: later, to: day, liters: delivered[later] }
 }
 

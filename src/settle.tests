@@ -47,7 +47,7 @@ fn expect_only_needed_splits(seed: u64) {
   for index, tower in district.towers {
     needed = needs.deliveries(index)
     for day in 0..14 {
-      later = split.next_delivery(needed, day) else continue
+      later = next_delivery(needed, day) else continue
       if needed[day] == 0 { continue }
       expect needs.in_stock_until(district, day, later, needed[later]) < needed[later]
       expect tower.tank.is_at_risk(tower.tank.mornings(needed[..later] + [0])[later + 1])

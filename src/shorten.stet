@@ -1,6 +1,6 @@
 // Cuts the time on the road, by moving deliveries to runs that pass nearby.
 import ./district { District }
-import ./schedule { Schedule, Slot, Stop }
+import ./schedule { Offer, Schedule, Stop }
 import ./tank { plan_days, watched_days }
 
 // No tower ends up closer to harm on any day, and none gets more fuel in all.
@@ -36,8 +36,6 @@ fn move_if_shorter(edit schedule: Schedule, district: District, towers: [Int]) {
 
   if trial.minutes(district) < schedule.minutes(district) { schedule = trial }
 }
-
-pub data Offer { slot: Slot, liters: Int }
 
 // Takes the slots that cost the fewest minutes per liter, until the tower is as safe as it was with
 // the `earlier` deliveries. Returns false if it can't be.

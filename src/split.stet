@@ -1,8 +1,7 @@
 // Frees early fuel for a tower at risk, by putting off what a restock can bring to others in time.
 import ./district { District }
-import ./schedule { Schedule, Stop }
+import ./schedule { Schedule, Stop, next_delivery }
 import ./tank { plan_days }
-import ./urgent
 
 // Some of a tower's liters, which are to come on another day.
 pub data Move { tower: Int, from: Int, to: Int, liters: Int }
@@ -48,10 +47,7 @@ fn put_off(edit schedule: Schedule, district: District, last: Int, wanted: Stop)
     if not make(edit schedule, district, move) {
       // The tower has a stop on that day already, and no one run has room for both.
       schedule.take_back(move.from, move.tower, move.liters)
-      urgent.squeeze_in(edit schedule, district, move.to, Stop {
-        tower: move.tower,
-        liters: move.liters,
-      })
+      schedule.squeeze_in(district, move.to, Stop { tower: move.tower, liters: move.liters })
     }
 
     // The tower's next delivery joins this one if it can, so that the tanker comes back only once.
@@ -59,10 +55,6 @@ fn put_off(edit schedule: Schedule, district: District, last: Int, wanted: Stop)
     next = next_delivery(delivered, move.to) else continue
     _ = make(edit schedule, district, Move { ..move, from: next, liters: delivered[next] })
   }
-}
-
-pub fn next_delivery(delivered: [Int], day: Int) -> Int? {
-  day + 1 + try delivered[day + 1..].find_where(liters => liters > 0)
 }
 
 // Those that need no extra stop come first, and then the largest, so that few are split.
@@ -132,6 +124,6 @@ pub fn deliver_instead(
   }
 
   if schedule.in_stock(district, day, stop.liters) < stop.liters { return false }
-  urgent.enlarge(edit schedule, district, day, stop)
+  schedule.enlarge(district, day, stop)
   schedule.deliveries(stop.tower) == delivered
 }

@@ -69,42 +69,12 @@ fn protect_on(
       stop = Stop { tower, liters: fuel_for(edit schedule, day, min(lacking, room)) }
       if stop.liters == 0 { continue }
       if may_add_stop {
-        squeeze_in(edit schedule, district, day, stop)
+        schedule.squeeze_in(district, day, stop)
       } else {
-        enlarge(edit schedule, district, day, stop)
+        schedule.enlarge(district, day, stop)
       }
 
       delivered = schedule.deliveries(tower)
     }
-  }
-}
-
-// Adds to a tower's stop on this day. If that overloads the run, it tries moving the stop to
-// another.
-pub fn enlarge(edit schedule: Schedule, district: District, day: Int, extra: Stop) {
-  existing = schedule.slots(district, day, extra.tower)
-    .filter(slot => slot.place is :existing_stop(_, _) and slot.spare >= extra.liters)
-  if existing.first() is some(slot) { return schedule.deliver(slot, extra) }
-
-  whole = Stop { ..extra, liters: schedule.deliveries(extra.tower)[day] + extra.liters }
-  routes_before = copy schedule.days[day]
-  schedule.cancel(day, extra.tower)
-  roomy = schedule.slots(district, day, extra.tower).filter(slot => slot.spare >= whole.liters)
-  if roomy.min_by(slot => slot.minutes) is some(slot) {
-    schedule.deliver(slot, whole)
-  } else {
-    schedule.days[day] = routes_before
-  }
-}
-
-// Delivers as much of `wanted` as this day has time for, in as few stops as it can.
-pub fn squeeze_in(edit schedule: Schedule, district: District, day: Int, wanted: Stop) {
-  var left = wanted.liters
-  while left > 0 {
-    slots = schedule.slots(district, day, wanted.tower)
-    best = slots.min_by(slot => (-min(slot.spare, left), slot.minutes)) else return
-    liters = min(best.spare, left)
-    schedule.deliver(best, Stop { ..wanted, liters })
-    left -= liters
   }
 }
