@@ -3,9 +3,9 @@
 import ./district { District }
 import ./give_way { first_passed_over, give_way }
 import ./harm { Harm, harm_to, loses_a_day }
+import ./moves { Move, try_move }
 import ./priority { Need, chances }
 import ./schedule { Offer, Schedule, Stop, next_delivery }
-import ./split
 import ./tank { plan_days }
 import ./tidy { finish, tidied }
 import ./timetable { runs_of }
@@ -184,7 +184,7 @@ fn movable_stops(schedule: Schedule, district: District, day: Int) -> List<Movab
 
       // The run may only be saved if the stops that rode along with this one go too.
       riders = route.stops.filter(other => other.tower != stop.tower)
-      if put_off(edit rest, district, day, riders) {
+      if join_next_deliveries(edit rest, district, day, riders) {
         found.push(Movable {
           tower: stop.tower,
           rest,
@@ -199,11 +199,16 @@ fn movable_stops(schedule: Schedule, district: District, day: Int) -> List<Movab
 
 // Has each of these stops join its tower's next delivery, if it can safely. Returns whether any
 // did.
-fn put_off(edit schedule: Schedule, district: District, day: Int, stops: [Stop]) -> Bool {
+fn join_next_deliveries(
+  edit schedule: Schedule,
+  district: District,
+  day: Int,
+  stops: [Stop],
+) -> Bool {
   var has_joined = false
   for Stop { tower, liters, .. } in stops {
     to = next_delivery(schedule.deliveries(tower), day) else continue
-    if split.make(edit schedule, district, split.Move { tower, from: day, to, liters }) {
+    if try_move(edit schedule, district, Move { tower, from: day, to, liters }) {
       has_joined = true
     }
   }

@@ -1,8 +1,9 @@
 // Tidies the deliveries that a restock splits, once the needs are met. Towers that share early fuel
 // may all be split where one would do, and shortening may have brought a later part forward.
 import ./district { District }
+import ./moves { Move, deliver_instead, try_move }
 import ./schedule { Schedule, Stop, next_delivery }
-import ./split { Move }
+import ./split
 import ./tank { plan_days }
 
 // No tower gets less in all, or is closer to harm on any day.
@@ -39,8 +40,7 @@ fn rejoin(edit schedule: Schedule, district: District, back: Move) -> Bool {
   stop = Stop { tower: back.tower, liters: back.liters }
   trial.take_back(back.from, back.tower, back.liters)
   _ = split.free_fuel(edit trial, district, back.to, stop)
-  is_joined =
-    split.deliver_instead(edit trial, district, back.to, stop, schedule.deliveries(back.tower))
+  is_joined = deliver_instead(edit trial, district, back.to, stop, schedule.deliveries(back.tower))
   if not is_joined or stop_count(trial) >= stop_count(schedule) { return false }
   schedule = trial
   true
@@ -58,6 +58,6 @@ fn delay(edit schedule: Schedule, district: District, back: Move) {
   if schedule.in_stock_until(district, back.to, back.from, wanted) == wanted { return }
   for to in reverse back.from + 1..plan_days {
     if tank.can_wait(delivered, back.from, to) < back.liters { continue }
-    if split.make(edit schedule, district, Move { ..back, to }) { return }
+    if try_move(edit schedule, district, Move { ..back, to }) { return }
   }
 }

@@ -1,10 +1,8 @@
 // Frees early fuel for a tower at risk, by putting off what a restock can bring to others in time.
 import ./district { District }
+import ./moves { Move, try_move }
 import ./schedule { Schedule, Stop, next_delivery }
 import ./tank { plan_days }
-
-// Some of a tower's liters, which are to come on another day.
-pub data Move { tower: Int, from: Int, to: Int, liters: Int }
 
 // Has the depot keep as much of `wanted` as it can for this day, and splits no delivery for more
 // than that. No tower gets less in all, or is closer to harm on any day. Returns false if the
@@ -18,7 +16,7 @@ pub fn free_fuel(edit schedule: Schedule, district: District, day: Int, wanted: 
     var trial = copy schedule
     for last in day..plan_days - 1 {
       if district.is_low_point(last) {
-        put_off(edit trial, district, last, Stop { ..wanted, liters })
+        put_off_past_restock(edit trial, district, last, Stop { ..wanted, liters })
       }
     }
 
@@ -38,13 +36,13 @@ pub fn free_fuel(edit schedule: Schedule, district: District, day: Int, wanted: 
 data Surplus { tower: Int, from: Int, liters: Int, is_whole: Bool, adds_stop: Bool }
 
 // Moves other towers' fuel to after the day `last`, until that day ends with `wanted` at the depot.
-fn put_off(edit schedule: Schedule, district: District, last: Int, wanted: Stop) {
+fn put_off_past_restock(edit schedule: Schedule, district: District, last: Int, wanted: Stop) {
   loop {
     left = schedule.left_after(district, last) else return
     if left >= wanted.liters { return }
     move = best_move(schedule, district, last, Stop { ..wanted, liters: wanted.liters - left })
       else return
-    if not make(edit schedule, district, move) {
+    if not try_move(edit schedule, district, move) {
       // The tower has a stop on that day already, and no one run has room for both.
       schedule.take_back(move.from, move.tower, move.liters)
       schedule.squeeze_in(district, move.to, Stop { tower: move.tower, liters: move.liters })
@@ -53,7 +51,7 @@ fn put_off(edit schedule: Schedule, district: District, last: Int, wanted: Stop)
     // The tower's next delivery joins this one if it can, so that the tanker comes back only once.
     delivered = schedule.deliveries(move.tower)
     next = next_delivery(delivered, move.to) else continue
-    _ = make(edit schedule, district, Move { ..move, from: next, liters: delivered[next] })
+    _ = try_move(edit schedule, district, Move { ..move, from: next, liters: delivered[next] })
   }
 }
 
@@ -95,35 +93,4 @@ fn best_move(schedule: Schedule, district: District, last: Int, lacking: Stop) -
   }
 
   none
-}
-
-// Changes nothing if it can't make the move.
-pub fn make(edit schedule: Schedule, district: District, move: Move) -> Bool {
-  var trial = copy schedule
-  trial.take_back(move.from, move.tower, move.liters)
-  stop = Stop { tower: move.tower, liters: move.liters }
-  is_made = deliver_instead(edit trial, district, move.to, stop, schedule.deliveries(move.tower))
-  if is_made { schedule = trial }
-  is_made
-}
-
-// Delivers liters that were taken back from another day, if there's the fuel, the time and the
-// room, and the tower is then as safe as it was with the `earlier` deliveries.
-pub fn deliver_instead(
-  edit schedule: Schedule,
-  district: District,
-  day: Int,
-  stop: Stop,
-  earlier: [Int],
-) -> Bool {
-  tank = district.towers[stop.tower].tank
-  var delivered = schedule.deliveries(stop.tower)
-  delivered[day] += stop.liters
-  if not tank.holds(delivered) or tank.first_worse_day(delivered, earlier) is not none {
-    return false
-  }
-
-  if schedule.in_stock(district, day, stop.liters) < stop.liters { return false }
-  schedule.enlarge(district, day, stop)
-  schedule.deliveries(stop.tower) == delivered
 }
