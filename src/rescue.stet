@@ -33,11 +33,11 @@ pub fn is_delayed_by(schedule: Schedule, district: District, slot: Slot) -> Bool
 fn waiting_towers(schedule: Schedule, district: District, day: Int) -> List<Int> {
   var waiting = List<(Int, F64, Int)>()
   for stop in schedule.days[day].flat_map(route => route.stops) {
-    tower = district.towers[stop.tower]
-    morning = tower.tank.mornings(schedule.deliveries(stop.tower))[day]
-    if tower.tank.is_at_risk(morning) {
+    tank = district.towers[stop.tower].tank
+    morning = tank.mornings(schedule.deliveries(stop.tower))[day]
+    if tank.is_at_risk(morning) {
       _ = waiting.push_unique(
-        (-tower.behind.size, tower.tank.days_to_burn(morning.least), stop.tower)
+        (-district.rank(stop.tower), tank.days_to_burn(morning.least), stop.tower)
       )
     }
   }

@@ -74,14 +74,13 @@ pub fn all(plan: Plan) -> List<Risk> {
     }
   }
 
-  towers = plan.district.towers
   var risks = List<Risk>()
-  for tower in 0..towers.size {
+  for tower in 0..plan.district.towers.size {
     low_days = low_days_of(plan, tower)
     if not low_days.is_empty() { risks.push(describe(plan, tower, low_days)) }
   }
 
-  risks.sorted_by(risk => (-towers[risk.tower].behind.size, risk.low_days[0]))
+  risks.sorted_by(risk => (-plan.district.rank(risk.tower), risk.low_days[0]))
 }
 
 fn causes(plan: Plan, tower: Int, low_days: [Int]) -> List<Cause> {

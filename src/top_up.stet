@@ -9,7 +9,7 @@ pub fn top_up(edit schedule: Schedule, district: District) {
   claim schedule.has_same_needs(old schedule)
 
   towers = List.filled_by(district.towers.size, tower => tower).sorted_by(tower => {
-    (-district.towers[tower].behind.size, days_to_spare(schedule, district, tower))
+    (-district.rank(tower), days_to_spare(schedule, district, tower))
   })
 
   for tower in towers { fill_planned_stops(edit schedule, district, tower) }
