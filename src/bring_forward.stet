@@ -2,7 +2,7 @@
 // That can add to the time on the road, so shortening doesn't find it.
 import ./district { District }
 import ./give_way { first_passed_over, give_way }
-import ./harm { Harm, harm_to, loses_a_day }
+import ./harm { Harm, gains_a_day, harm_to, loses_a_day }
 import ./moves { Move, try_move }
 import ./priority { Need, chances }
 import ./schedule { Offer, Schedule, Stop, next_delivery }
@@ -83,7 +83,7 @@ fn after_displacing_lower(
   }
 
   trial = tidied(moved, district, ranks)
-  if is_gain(district, upper_ranks, trial, schedule) { trial } else { none }
+  if is_gain(district, upper_ranks, before: schedule, after: trial) { trial } else { none }
 }
 
 // Brings stops forward for as long as the rank `at` gains by it, or returns none if it never does.
@@ -96,24 +96,23 @@ fn after_all_moves(
 ) -> Schedule? {
   var moved = try after_one_move(schedule, district, ranks[at], (edit trial) => {
     finish(edit trial, district, ranks)
-    is_gain(district, ranks[..at + 1], trial, schedule)
+    is_gain(district, ranks[..at + 1], before: schedule, after: trial)
   })
 
   // The tower that gained may no longer need its later stop.
   tidy = tidied(moved, district, ranks)
-  if not any_loses(district, ranks, tidy, moved) { moved = tidy }
+  if not any_loses(district, ranks, before: moved, after: tidy) { moved = tidy }
   after_all_moves(moved, district, ranks, at) else moved
 }
 
-// Whether `trial` saves the last of these ranks a day, and costs none of them one.
-fn is_gain(district: District, ranks: [List<Int>], trial: Schedule, before: Schedule) -> Bool {
-  any_loses(district, ranks.last_items(1), before, trial)
-    and not any_loses(district, ranks, trial, before)
+// Whether the change saves the last of these ranks a day, and costs none of them one.
+fn is_gain(district: District, ranks: [List<Int>], before: Schedule, after: Schedule) -> Bool {
+  ranks[ranks.size - 1].any(tower => gains_a_day(district, tower, before, after))
+    and not any_loses(district, ranks, before, after)
 }
 
-// Whether `schedule` leaves any tower of these ranks low or dry on a day when `other` doesn't.
-fn any_loses(district: District, ranks: [List<Int>], schedule: Schedule, other: Schedule) -> Bool {
-  ranks.any(rank => rank.any(tower => loses_a_day(district, tower, schedule, other)))
+fn any_loses(district: District, ranks: [List<Int>], before: Schedule, after: Schedule) -> Bool {
+  ranks.any(rank => rank.any(tower => loses_a_day(district, tower, before, after)))
 }
 
 // Looks for one stop whose move saves a tower of this rank a low or a dry day. Each such schedule
@@ -259,11 +258,11 @@ fn use_time(
   give_way(edit trial, district, need)
   urgent.protect(edit trial, district, [moved])
   other = district.towers[moved].tank
-  if other.first_worse_day(trial.deliveries(moved), before.deliveries(moved)) is not none {
+  if other.first_deeper_shortfall(trial.deliveries(moved), before.deliveries(moved)) is not none {
     return false
   }
 
   urgent.protect(edit trial, district, [need.tower])
-  loses_a_day(district, need.tower, before, trial)
-    and not loses_a_day(district, need.tower, trial, before)
+  gains_a_day(district, need.tower, before, after: trial)
+    and not loses_a_day(district, need.tower, before, after: trial)
 }

@@ -50,7 +50,7 @@ fn ways_forward(schedule: Schedule, district: District, day: Int) -> List<Schedu
 
       found.append(ways.filter(way => {
         tank.holds(way.deliveries(tower))
-          and tank.first_worse_day(way.deliveries(tower), schedule.deliveries(tower)) is none
+          and tank.first_deeper_shortfall(way.deliveries(tower), schedule.deliveries(tower)) is none
       }))
     }
   }

@@ -60,7 +60,7 @@ fn share_time(edit schedule: Schedule, district: District, ranks: [List<Int>]) {
   shorten_while_it_helps(edit trial, district, [towers], owed_towers: [])
   is_fair = ranks[..ranks.size - 1].all(rank => rank.all(tower => {
     tank = district.towers[tower].tank
-    tank.first_worse_day(trial.deliveries(tower), schedule.deliveries(tower)) is none
+    tank.first_deeper_shortfall(trial.deliveries(tower), schedule.deliveries(tower)) is none
   }))
 
   if is_fair and harm_to(towers, district, trial) < harm {

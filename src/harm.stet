@@ -21,8 +21,14 @@ pub fn harm_to(towers: [Int], district: District, schedule: Schedule) -> Harm {
   harm
 }
 
-// Whether `schedule` leaves the tower low or dry on a day when `other` doesn't.
-pub fn loses_a_day(district: District, tower: Int, schedule: Schedule, other: Schedule) -> Bool {
+// Whether the change leaves the tower low or dry on a day when it wasn't.
+pub fn loses_a_day(district: District, tower: Int, before: Schedule, after: Schedule) -> Bool {
   tank = district.towers[tower].tank
-  tank.is_worse(tank.mornings(schedule.deliveries(tower)), tank.mornings(other.deliveries(tower)))
+  tank.has_new_low_or_dry_day(after.deliveries(tower), before.deliveries(tower))
+}
+
+// Whether the change saves the tower a low or a dry day. It may cost it another as well.
+pub fn gains_a_day(district: District, tower: Int, before: Schedule, after: Schedule) -> Bool {
+  tank = district.towers[tower].tank
+  tank.has_new_low_or_dry_day(before.deliveries(tower), after.deliveries(tower))
 }

@@ -27,7 +27,7 @@ pub fn deliver_instead(
   tank = district.towers[stop.tower].tank
   var delivered = schedule.deliveries(stop.tower)
   delivered[day] += stop.liters
-  if not tank.holds(delivered) or tank.first_worse_day(delivered, earlier) is not none {
+  if not tank.holds(delivered) or tank.first_deeper_shortfall(delivered, earlier) is not none {
     return false
   }
 

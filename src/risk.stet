@@ -88,22 +88,22 @@ fn causes(plan: Plan, tower: Int, low_days: [Int]) -> List<Cause> {
   if round_trip > plan.district.tanker.daylight_minutes() { return [:too_far] }
 
   tank = plan.district.towers[tower].tank
-  best = mornings_if_filled_daily(tank)
+  fills = daily_fills(tank)
   var found = List<Cause>()
   if low_days.has(0) { found.push(:already_low) }
-  if best[1..].any(morning => tank.is_at_risk(morning)) { found.push(:small_tank) }
+  if tank.mornings(fills)[1..].any(morning => tank.is_at_risk(morning)) { found.push(:small_tank) }
 
   missed = chances(plan.district, plan.runs, tower)
   if missed.any(chance => not chance.has_fuel) {
-    if is_also_out_of_time(missed) or is_hurt_by_late_start(plan, tower, best) {
+    if is_also_out_of_time(missed) or is_hurt_by_late_start(plan, tower, fills) {
       found.push(:no_time)
     }
 
     found.push(:no_fuel)
-  } else if waits_for_restock(plan, tower, best) {
-    if not missed.is_empty() or is_hurt_by_late_start(plan, tower, best) { found.push(:no_time) }
+  } else if waits_for_restock(plan, tower, fills) {
+    if not missed.is_empty() or is_hurt_by_late_start(plan, tower, fills) { found.push(:no_time) }
     found.push(:no_fuel)
-  } else if not missed.is_empty() or tank.is_worse(tank.mornings(plan.deliveries(tower)), best) {
+  } else if not missed.is_empty() or tank.has_new_low_or_dry_day(plan.deliveries(tower), fills) {
     found.push(:no_time)
   }
 
@@ -119,19 +119,20 @@ fn is_also_out_of_time(missed: [Chance]) -> Bool {
 
 // Whether the tank is needlessly low or dry on the second day, and the first had no time for it. A
 // small tank may have no missed chance to show for that, since it keeps room for later deliveries.
-fn is_hurt_by_late_start(plan: Plan, tower: Int, best: [Level]) -> Bool {
+fn is_hurt_by_late_start(plan: Plan, tower: Int, fills: [Int]) -> Bool {
   tank = plan.district.towers[tower].tank
   plan.district.tanker.working_minutes(0) < plan.district.tanker.daylight_minutes()
-    and tank.is_worse(tank.mornings(plan.deliveries(tower)[..1]), best)
+    and tank.has_new_low_or_dry_day(plan.deliveries(tower)[..1], fills[..1])
     and not has_time_for(plan.district, plan.runs, tower, 0)
 }
 
 // Whether the tank is needlessly low when a restock comes, with no fuel for it on the day before.
 // Here too, a small tank may have no missed chance to show for that.
-fn waits_for_restock(plan: Plan, tower: Int, best: [Level]) -> Bool {
+fn waits_for_restock(plan: Plan, tower: Int, fills: [Int]) -> Bool {
   tank = plan.district.towers[tower].tank
-  mornings = tank.mornings(plan.deliveries(tower))
-  if not tank.is_worse(mornings, best) { return false }
+  delivered = plan.deliveries(tower)
+  if not tank.has_new_low_or_dry_day(delivered, fills) { return false }
+  (mornings, best) = (tank.mornings(delivered), tank.mornings(fills))
   for day in 1..plan_days {
     is_waiting = plan.district.restocks[day] > 0
       and tank.shortfall(mornings[day]) > tank.shortfall(best[day])
@@ -142,11 +143,13 @@ fn waits_for_restock(plan: Plan, tower: Int, best: [Level]) -> Bool {
   false
 }
 
-fn mornings_if_filled_daily(tank: Tank) -> List<Level> {
-  var mornings = tank.mornings([])
+// The deliveries that fill the tank on every day.
+fn daily_fills(tank: Tank) -> List<Int> {
+  var fills = List<Int>(), morning = Level { least: tank.opening, most: tank.opening }
   for day in 0..plan_days {
-    mornings.push(tank.next_morning(mornings[day], tank.room(mornings[day])))
+    fills.push(tank.room(morning))
+    morning = tank.next_morning(morning, fills[day])
   }
 
-  mornings
+  fills
 }

@@ -43,7 +43,7 @@ fn serve_again(edit schedule: Schedule, district: District, tower: Int, earlier:
   tank = district.towers[tower].tank
   loop {
     delivered = schedule.deliveries(tower)
-    due = tank.first_worse_day(delivered, earlier) else return true
+    due = tank.first_deeper_shortfall(delivered, earlier) else return true
     var offers = List<Offer>()
     for day in reverse 0..due {
       needed = min(earlier.sum() - delivered.sum(), tank.lacking(delivered, day, watched_days - 1))

@@ -54,7 +54,7 @@ test "freeing fuel costs no tower a liter or a safe day" (seed: u64, day: u8, li
   for index, tower in district.towers {
     (had, has) = (before.deliveries(index), after.deliveries(index))
     expect has.sum() == had.sum() and tower.tank.holds(has)
-    expect tower.tank.first_worse_day(has, had) is none
+    expect tower.tank.first_deeper_shortfall(has, had) is none
   }
 }
 

@@ -120,7 +120,7 @@ pub fn Tank.shortfall(self, morning: Level) -> Int {
 // The first day on which `delivered` leaves the tank further from safe than `other` does. Fuel that
 // a dry tank burns at once doesn't show in its level, so less fuel is also worse if it ends at
 // risk.
-pub fn Tank.first_worse_day(self, delivered: [Int], other: [Int]) -> Int? {
+pub fn Tank.first_deeper_shortfall(self, delivered: [Int], other: [Int]) -> Int? {
   levels = @mornings(delivered)
   others = @mornings(other)
   for day, morning in levels {
@@ -131,9 +131,11 @@ pub fn Tank.first_worse_day(self, delivered: [Int], other: [Int]) -> Int? {
   if @is_at_risk(levels[last]) and delivered.sum() < other.sum() { last } else { none }
 }
 
-// Whether `mornings` has the tank low or dry on a day when `others` doesn't.
-pub fn Tank.is_worse(self, mornings: [Level], others: [Level]) -> Bool {
-  for day, morning in mornings {
+// Whether `delivered` leaves the tank low or dry on a day when `other` doesn't. A day that's only
+// further from safe doesn't count.
+pub fn Tank.has_new_low_or_dry_day(self, delivered: [Int], other: [Int]) -> Bool {
+  others = @mornings(other)
+  for day, morning in @mornings(delivered) {
     if @is_at_risk(morning) and not @is_at_risk(others[day]) { return true }
     if @may_run_dry(morning) and not @may_run_dry(others[day]) { return true }
   }

@@ -50,7 +50,14 @@ test "a tank is only kept running by enough fuel, and only if it may run dry" {
 }
 
 test "less fuel is only worse on a day that's at risk" {
-  expect tank_with(300).first_worse_day([0, 0], [100, 0]) is none
-  expect tank_with(300).first_worse_day([0, 0, 0, 0], [0, 0, 5, 0]) == 3
-  expect tank_with(0).first_worse_day([0, 0], [40, 0]) == 2
+  expect tank_with(300).first_deeper_shortfall([0, 0], [100, 0]) is none
+  expect tank_with(300).first_deeper_shortfall([0, 0, 0, 0], [0, 0, 5, 0]) == 3
+  expect tank_with(0).first_deeper_shortfall([0, 0], [40, 0]) == 2
+}
+
+test "a deeper shortfall isn't always a new low or dry day" {
+  expect tank_with(200).first_deeper_shortfall([0], [20]) == 1
+  expect not tank_with(200).has_new_low_or_dry_day([0], [20])
+  expect tank_with(200).has_new_low_or_dry_day([0], [21])
+  expect tank_with(120).has_new_low_or_dry_day([0], [1])
 }
