@@ -1,15 +1,7 @@
 import ./give_way { first_passed_over }
 import ./planner { plan_runs }
-import ./samples { crowded_district, long_roads, schedule_with, stop }
+import ./samples { crowded_district, long_roads, stop, without_top_ups }
 import ./schedule { Route }
-
-// The plan's runs, without their top-ups.
-fn needed_stops(district: District) -> Schedule {
-  schedule_with(plan_runs(district).runs.map(run => {
-    stops = run.visits.map(visit => stop(visit.stop.tower, visit.stop.needed()))
-    (run.day, stops.filter(needed => needed.liters > 0))
-  }))
-}
 
 // Every way to add a stop to this day that the tanker has the time and the room for.
 fn ways_to_add(schedule: Schedule, district: District, day: Int, extra: Stop) -> List<Schedule> {
@@ -67,7 +59,7 @@ fn is_owed(schedule: Schedule, district: District, tower: Int) -> Bool {
 
 // Each tower at risk, with a day on which bringing a stop forward would make time to save it.
 fn missed_saves(district: District) -> List<(Int, Int)> {
-  schedule = needed_stops(district)
+  schedule = without_top_ups(plan_runs(district))
   var missed = List<(Int, Int)>()
   for index, tower in district.towers {
     delivered = schedule.deliveries(index)

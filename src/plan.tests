@@ -1,21 +1,13 @@
-import ./samples { ready_at, schedule_with, stocked, three_towers }
-import ./schedule { Route, Stop }
+import ./samples { ready_at, schedule_with, stocked, stop, three_towers }
+import ./schedule { Stop }
 
-fn schedule_of(routes: [[(Int, Int)]]) -> Schedule {
-  var schedule = Schedule()
-  for stops in routes {
-    schedule.days[3].push(Route { stops: stops.map(((tower, liters)) => Stop { tower, liters }) })
-  }
-
-  schedule
-}
-
-fn check(district: District, routes: [[(Int, Int)]]) -> Plan {
-  checked(district, runs_of(district, schedule_of(routes)))
+fn check(district: District, runs: [(Int, List<Stop>)]) -> Plan {
+  checked(district, runs_of(district, schedule_with(runs)))
 }
 
 test "runs follow each other, with time to load, drive and stop" {
-  plan = Plan(three_towers(600, 800, 400), schedule_of([[(0, 500), (2, 700)], [(1, 100)]]))
+  schedule = schedule_with([(3, [stop(0, 500), stop(2, 700)]), (3, [stop(1, 100)])])
+  plan = Plan(three_towers(600, 800, 400), schedule)
   expect plan.runs.map(run => (run.day, run.starts, run.ends)) == [(3, 420, 650), (3, 650, 840)]
   expect plan.runs[0].visits.map(visit => visit.arrives) == [510, 550]
   expect plan.runs.map(run => (run.loaded, run.returned)) == [(2000, 800), (2000, 1900)]
@@ -23,21 +15,24 @@ test "runs follow each other, with time to load, drive and stop" {
 }
 
 test "returned fuel can be loaded again" {
-  plan = check(District { ..three_towers(400, 400, 400), stock: 900 }, [[(0, 500)], [(1, 400)]])
+  district = District { ..three_towers(400, 400, 400), stock: 900 }
+  plan = check(district, [(3, [stop(0, 500)]), (3, [stop(1, 400)])])
   expect plan.runs.map(run => (run.loaded, run.returned)) == [(900, 400), (400, 0)]
 }
 
 test "a schedule that breaks a rule is refused" {
   district = three_towers(0, 0, 0)
-  expect check(district, [[(0, 1000), (1, 1000), (2, 1)]]) fails :unbalanced_load
-  expect check(District { ..district, stock: 899 }, [[(0, 500)], [(1, 400)]]) fails :unbalanced_load
-  expect check(district, [[(0, 600)], [(0, 401)]]) fails :overfilled
-  expect check(district, [[(0, 1)], [(0, 1)], [(0, 1)], [(0, 1)]]) fails :after_dark
+  expect check(district, [(3, [stop(0, 1000), stop(1, 1000), stop(2, 1)])]) fails :unbalanced_load
+  short = District { ..district, stock: 899 }
+  expect check(short, [(3, [stop(0, 500)]), (3, [stop(1, 400)])]) fails :unbalanced_load
+  expect check(district, [(3, [stop(0, 600)]), (3, [stop(0, 401)])]) fails :overfilled
+  trip: (Int, List<Stop>) = (3, [stop(0, 1)])
+  expect check(district, [trip, trip, trip, trip]) fails :after_dark
 }
 
 test "a timetable that breaks a rule is refused" {
   district = three_towers(0, 0, 0)
-  runs = runs_of(district, schedule_of([[(0, 500)], [(1, 400)]]))
+  runs = runs_of(district, schedule_with([(3, [stop(0, 500)]), (3, [stop(1, 400)])]))
   expect checked(District { ..district, stock: 2499 }, runs) fails :out_of_stock
   expect checked(district, [
     runs[0],
@@ -48,18 +43,18 @@ test "a timetable that breaks a rule is refused" {
 test "a run that loads a restock before it has come is refused" {
   district = three_towers(600, 1000, 1000)
   in_time = stocked(district, 100, [(3, 300), (4, 900)])
-  runs = runs_of(in_time, schedule_of([[(0, 350)]]))
+  runs = runs_of(in_time, schedule_with([(3, [stop(0, 350)])]))
   expect checked(in_time, runs).runs.map(run => (run.loaded, run.returned)) == [(400, 50)]
   expect checked(stocked(district, 100, [(3, 299), (4, 901)]), runs) fails :out_of_stock
 }
 
 test "a run that starts before the tanker is ready is refused" {
   district = three_towers(600, 1000, 1000)
-  runs = runs_of(district, schedule_with([(0, [Stop { tower: 0, liters: 400 }])]))
+  runs = runs_of(district, schedule_with([(0, [stop(0, 400)])]))
   expect checked(ready_at(district, 7 * 60), runs).runs == runs
   expect checked(ready_at(district, 7 * 60 + 1), runs) fails :before_ready
 }
 
 test "a plan that leaves a tower at risk, when it could be served, is refused" {
-  expect check(three_towers(600, 800, 400), [[(0, 500), (2, 700)]]) fails :passed_over
+  expect check(three_towers(600, 800, 400), [(3, [stop(0, 500), stop(2, 700)])]) fails :passed_over
 }

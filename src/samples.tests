@@ -2,6 +2,7 @@
 import random
 import time
 import ./district { Break, District, MinuteOfDay, Tanker, TankerLiters }
+import ./plan { Plan }
 import ./roads
 import ./schedule { Route, Schedule, Stop }
 import ./tank { Liters, Tank, liter }
@@ -229,6 +230,20 @@ pub fn schedule_with(runs: [(Int, List<Stop>)]) -> Schedule {
 }
 
 pub fn stop(tower: Int, liters: Int) -> Stop { Stop { tower, liters } }
+
+// The needed deliveries, with all the towers taken as equals and no run shortened.
+pub fn urgent_schedule(district: District) -> Schedule {
+  var schedule = Schedule()
+  urgent.protect(edit schedule, district, List.filled_by(district.towers.size, tower => tower))
+  schedule
+}
+
+pub fn without_top_ups(plan: Plan) -> Schedule {
+  schedule_with(plan.runs.map(run => {
+    stops = run.visits.map(visit => stop(visit.stop.tower, visit.stop.needed()))
+    (run.day, stops.filter(needed => needed.liters > 0))
+  }))
+}
 
 // What a planner that got the ranks backward would propose.
 pub fn relays_last(district: District) -> Schedule {

@@ -1,22 +1,14 @@
 import ./samples { schedule_with, stocked, stop, three_towers }
 
-fn with_first_day(routes: List<Route>) -> Schedule {
-  var schedule = Schedule()
-  schedule.days[0] = routes
-  schedule
-}
-
-fn route_to(tower: Int, liters: Int) -> Route { Route { stops: [Stop { tower, liters }] } }
-
 test "a tower can join a run or have its own" {
-  expect with_first_day([route_to(2, 500)]).slots(three_towers(0, 0, 0), 0, 0) == [
+  expect schedule_with([(0, [stop(2, 500)])]).slots(three_towers(0, 0, 0), 0, 0) == [
     Slot { day: 0, place: :new_stop(0, 1), minutes: 20, spare: 1500 },
     Slot { day: 0, place: :new_route, minutes: 170, spare: 2000 },
   ]
 }
 
 test "there's no slot in a full tanker, or after dark" {
-  full_day = with_first_day([route_to(0, 2000), route_to(0, 2000), route_to(0, 2000)])
+  full_day = schedule_with([(0, [stop(0, 2000)]), (0, [stop(0, 2000)]), (0, [stop(0, 2000)])])
   expect full_day.slots(three_towers(0, 0, 0), 0, 0).is_empty()
 }
 
@@ -36,9 +28,9 @@ test "each slot adds the minutes and liters that it says" (visits: List<(Bool, B
 }
 
 test "canceling a run's only stop cancels the run" {
-  var schedule = with_first_day([route_to(0, 500), route_to(1, 300)])
+  var schedule = schedule_with([(0, [stop(0, 500)]), (0, [stop(1, 300)])])
   schedule.cancel(0, 0)
-  expect schedule == with_first_day([route_to(1, 300)])
+  expect schedule == schedule_with([(0, [stop(1, 300)])])
 }
 
 test "canceling one stop leaves the tower's other stop on that day" {
@@ -49,7 +41,7 @@ test "canceling one stop leaves the tower's other stop on that day" {
 
 test "scheduled fuel is no longer in stock" {
   district = District { ..three_towers(0, 0, 0), stock: 800 }
-  expect with_first_day([route_to(0, 500)]).in_stock(district, 0, 400) == 300
+  expect schedule_with([(0, [stop(0, 500)])]).in_stock(district, 0, 400) == 300
 }
 
 test "fuel is in stock once it has come, unless a later run counts on it" {

@@ -1,6 +1,7 @@
 import ./planner { plan_runs }
 import ./samples {
   district_of, easy_district, schedule_with, stocked, stop, three_towers, tower_row, with_restocks,
+  without_top_ups,
 }
 
 fn settled(district: District, runs: [(Int, List<Stop>)]) -> Schedule {
@@ -38,12 +39,7 @@ fn expect_only_needed_splits(seed: u64) {
   var district = with_restocks(easy_district(seed), seed)
   district.tanker.capacity = 100_000
   for edit tower in district.towers { tower.tank.capacity = 100_000 }
-  var needs = Schedule()
-  for run in plan_runs(district).runs {
-    stops = run.visits.map(visit => stop(visit.stop.tower, visit.stop.needed()))
-    needs.days[run.day].push(schedule.Route { stops })
-  }
-
+  needs = without_top_ups(plan_runs(district))
   for index, tower in district.towers {
     needed = needs.deliveries(index)
     for day in 0..14 {

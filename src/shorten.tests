@@ -1,11 +1,4 @@
-import ./samples { random_district, three_towers }
-import ./urgent
-
-fn urgent_schedule(district: District) -> Schedule {
-  var schedule = Schedule()
-  urgent.protect(edit schedule, district, List.filled_by(district.towers.size, tower => tower))
-  schedule
-}
+import ./samples { random_district, three_towers, urgent_schedule }
 
 test "neighbors that are due on different days share the earliest run" {
   district = three_towers(400, 500, 600)

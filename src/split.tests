@@ -2,10 +2,9 @@ import random
 import ./planner { plan_runs }
 import ./priority { chances }
 import ./risk
-import ./schedule { Route }
 import ./samples {
   crowded_district, district_of, easy_district, random_district, relays_last, schedule_with,
-  stocked, stop, three_towers, tower_row, with_restocks, with_time_to_spare,
+  stocked, stop, three_towers, tower_row, with_restocks, without_top_ups,
 }
 import ./tank { liter }
 
@@ -84,18 +83,16 @@ test "if just enough comes just in time for the ranks from the top, none of them
 fn expect_no_fuel_could_wait(seed: u64, is_crowded: Bool) {
   district =
     with_restocks(if is_crowded { crowded_district(seed) } else { random_district(seed) }, seed)
-  runs = plan_runs(district).runs
+  plan = plan_runs(district)
   for tower in 0..district.towers.size {
     // The tower has a right to the time and the fuel of every top-up and every lower rank.
-    var kept = Schedule()
-    for run in runs {
-      stops = run.visits
-        .map(visit => stop(visit.stop.tower, visit.stop.needed()))
-        .filter(other => other.liters > 0 and district.rank(other.tower) >= district.rank(tower))
-      if not stops.is_empty() { kept.days[run.day].push(Route { stops }) }
+    var kept = without_top_ups(plan)
+    for other in 0..district.towers.size {
+      if district.rank(other) >= district.rank(tower) { continue }
+      for day in 0..plan_days { kept.cancel(day, other) }
     }
 
-    for chance in chances(district, runs, tower).filter(chance => chance.has_time) {
+    for chance in chances(district, plan.runs, tower).filter(chance => chance.has_time) {
       _ = free_fuel(edit kept, district, chance.need.day, stop(tower, 1))
       expect kept.in_stock(district, chance.need.day, 1) == 0
     }

@@ -1,12 +1,5 @@
 import ./district { Tanker }
-import ./samples { district_of, random_district, stocked, tower_row }
-import ./urgent
-
-fn urgent_schedule(district: District) -> Schedule {
-  var schedule = Schedule()
-  urgent.protect(edit schedule, district, List.filled_by(district.towers.size, tower => tower))
-  schedule
-}
+import ./samples { district_of, random_district, stocked, tower_row, urgent_schedule }
 
 fn top_ups(district: District) -> List<Int> {
   var schedule = urgent_schedule(district), liters = List.filled(district.towers.size, 0)
