@@ -1,18 +1,31 @@
 // These tests run the real main on a simulated machine, where it's 10:00 on Monday 2027-03-01 in
 // Nigeria.
 import tasks
-import server/scenarios { CommandResult, move_clock, run_command, write_file }
+import server/scenarios { CommandResult, move_clock, run_command }
 
-const towers_sheet = """
-  name,capacity,reserve,reading,read_on,burn_per_hour,outage_hours,relays_for
-  Kuje,1000,100,400,,5,10,
-  Kwali,1000,100,420,,5,10,
-  """
+const usual_headings = "name,capacity,reserve,reading,read_on,burn_per_hour,outage_hours,relays_for"
 
-const roads_sheet = "from,to,minutes\ndepot,Kuje,60\nKuje,Kwali,15\n"
+// `towers` and `roads` are the rows under the headings.
+data Sheets {
+  towers: Text,
+  roads: Text,
+  tower_headings: Text = usual_headings,
+  road_headings: Text = "from,to,minutes",
+}
 
-fn with_sheets(scene: fn()) {
-  files = [("towers.csv", towers_sheet.bytes), ("roads.csv", roads_sheet.bytes)]
+// Both are safe for five days, and one run can serve them.
+const two_towers = Sheets {
+  towers: "Kuje,1000,100,400,,5,10,\nKwali,1000,100,420,,5,10,",
+  roads: "depot,Kuje,60\nKuje,Kwali,15\n",
+}
+
+// Kuje is at risk tomorrow unless it gets fuel today, and its round trip takes three hours.
+const low_tower = Sheets { towers: "Kuje,1000,100,190,,5,10,\n", roads: "depot,Kuje,60\n" }
+
+fn with_sheets(sheets: Sheets, scene: fn()) {
+  towers_csv = "{sheets.tower_headings}\n{sheets.towers}"
+  roads_csv = "{sheets.road_headings}\n{sheets.roads}"
+  files = [("towers.csv", towers_csv.bytes), ("roads.csv", roads_csv.bytes)]
   scenarios.run(main, autostart: false, files: files, scene)
 }
 
@@ -20,6 +33,11 @@ fn run(options: Str) -> CommandResult { run_command("towers.csv roads.csv {optio
 
 fn refusal(message: Str) -> CommandResult {
   CommandResult { exit_code: 2, stderr: "diesel-runs: {message}\n" }
+}
+
+fn expect_refused(options: Str, naming: Str) {
+  result = run(options)
+  expect result.exit_code == 2 and result.stdout == "" and result.stderr.contains(naming)
 }
 
 test "prints the runs, with liters for each stop" with scenarios {
@@ -46,7 +64,7 @@ test "prints the runs, with liters for each stop" with scenarios {
     None.
 
     """
-  with_sheets(() => {
+  with_sheets(two_towers, () => {
     expect run("--tanker 2000 --stock 1500 --start 2027-01-07")
       == CommandResult { stdout: expected }
   })
@@ -67,15 +85,19 @@ test "the towers at risk are listed, relays first, and the exit code is 1" with 
       The depot's fuel runs out.
 
     """
-  with_sheets(() => {
-    write_file("towers.csv", towers_sheet.replace("420,,5,10,", "120,,5,10,Kuje"))
+  sheets = Sheets {
+    ..two_towers,
+    towers: two_towers.towers.replace("420,,5,10,", "120,,5,10,Kuje"),
+  }
+
+  with_sheets(sheets, () => {
     result = run("--tanker 2000 --stock 600 --start 2027-01-07")
     expect result.exit_code == 1 and result.stdout.ends_with(expected)
   })
 }
 
 test "the plan starts today, and follows the options for times" with scenarios {
-  with_sheets(() => {
+  with_sheets(two_towers, () => {
     printed = run("--tanker 2000 --daylight 06:15-17:00 --load-minutes 5 --stop-minutes 7").stdout
     expect printed.starts_with("RUNS from Mon 1 Mar 2027 at 10:00 to Sun 14 Mar\n")
     expect printed.contains("06:15  depot") and printed.contains("07:20  Kuje")
@@ -83,8 +105,8 @@ test "the plan starts today, and follows the options for times" with scenarios {
 }
 
 test "a run has to be back by the end of the daylight that's given" with scenarios {
-  with_sheets(() => {
-    write_file("towers.csv", towers_sheet.replace("420", "1000"))
+  sheets = Sheets { ..two_towers, towers: two_towers.towers.replace("420", "1000") }
+  with_sheets(sheets, () => {
     in_time = run("--tanker 2000 --stop-minutes 7 --daylight 07:00-09:37")
     expect in_time.exit_code == 0 and in_time.stdout.contains("09:37  depot")
     too_late = run("--tanker 2000 --stop-minutes 7 --daylight 07:00-09:36")
@@ -93,8 +115,8 @@ test "a run has to be back by the end of the daylight that's given" with scenari
 }
 
 test "a top-up adds no more driving than is allowed" with scenarios {
-  with_sheets(() => {
-    write_file("towers.csv", towers_sheet.replace("420,,5", "420,,1"))
+  sheets = Sheets { ..two_towers, towers: two_towers.towers.replace("420,,5", "420,,1") }
+  with_sheets(sheets, () => {
     expect run("--tanker 2000 --nearby-minutes 30").stdout.contains("09:15  Kwali")
     expect not run("--tanker 2000 --nearby-minutes 29").stdout.contains("09:15  Kwali")
   })
@@ -106,15 +128,6 @@ const thursday = time.Date { year: 2027, month: 1, day: 7 }
 // for the middle of the second, because move_clock rounds down.
 fn set_clock(since_midnight: Duration) {
   move_clock(thursday.start_of_day() - 1h + since_midnight + 500ms - Clock.now())
-}
-
-// Kuje is at risk tomorrow unless it gets fuel today, and its round trip takes three hours.
-fn with_low_tower(scene: fn()) {
-  with_sheets(() => {
-    write_file("towers.csv", towers_sheet.lines()[0] + "\nKuje,1000,100,190,,5,10,\n")
-    write_file("roads.csv", "from,to,minutes\ndepot,Kuje,60\n")
-    scene()
-  })
 }
 
 fn too_late_for_kuje(ready: Str) -> CommandResult {
@@ -143,7 +156,7 @@ fn too_late_for_kuje(ready: Str) -> CommandResult {
 }
 
 test "a plan that's made in the evening doesn't count on that morning's run" with scenarios {
-  with_low_tower(() => {
+  with_sheets(low_tower, () => {
     set_clock(19h + 45m + 30s)
     expect run("--tanker 1000") == too_late_for_kuje("19:45")
   })
@@ -155,7 +168,7 @@ test "whenever a plan is made, its first run is the first that can still be made
   minute: MinuteOfDay,
   second: Second,
 ) with scenarios {
-  with_low_tower(() => {
+  with_sheets(low_tower, () => {
     set_clock(1m * minute + 1s * second)
     result = run("--tanker 1000")
     now = report.clock(minute)
@@ -171,7 +184,7 @@ test "whenever a plan is made, its first run is the first that can still be made
 }
 
 test "a start that's given has all of its daylight, even if it's today" with scenarios {
-  with_low_tower(() => {
+  with_sheets(low_tower, () => {
     set_clock(19h)
     result = run("--tanker 1000 --start 2027-01-07")
     expect result.exit_code == 0 and result.stdout.contains("1  Thu 7 Jan  07:00  depot")
@@ -206,7 +219,7 @@ fn in_time_for_kuje(shown: Str, starts: Str, arrives: Str, ends: Str) -> Command
 test "the first day begins at the later of the ready time and daylight" with scenarios {
   // The first day is today either way, and the present time no longer counts.
   options = "--tanker 1000{each("", " --start 2027-01-07")} --ready"
-  with_low_tower(() => {
+  with_sheets(low_tower, () => {
     set_clock(16h)
     expect run("{options} 05:00") == in_time_for_kuje("", "07:00", "08:30", "10:00")
     expect run("{options} 07:00") == in_time_for_kuje("", "07:00", "08:30", "10:00")
@@ -246,10 +259,12 @@ test "what's left of the first day goes to a relay, and the other tower is liste
       The tanker has no time for it before then.
 
     """
-  with_sheets(() => {
-    rows = "\nAbaji,1000,100,160,,5,10,\nKwali,1000,100,190,,5,10,Abaji\n"
-    write_file("towers.csv", towers_sheet.lines()[0] + rows)
-    write_file("roads.csv", "from,to,minutes\ndepot,Abaji,90\ndepot,Kwali,90\n")
+  sheets = Sheets {
+    towers: "Abaji,1000,100,160,,5,10,\nKwali,1000,100,190,,5,10,Abaji\n",
+    roads: "depot,Abaji,90\ndepot,Kwali,90\n",
+  }
+
+  with_sheets(sheets, () => {
     expect run("--tanker 1000 --start 2027-01-07 --ready 13:00")
       == CommandResult { exit_code: 1, stdout }
   })
@@ -265,11 +280,13 @@ test "the day changes at midnight in Nigeria" {
 }
 
 test "a mistake in a sheet is reported with its file and line" with scenarios {
-  with_sheets(() => {
-    write_file("roads.csv", roads_sheet + "Kuje,Kwale,5\n")
+  bad_road = Sheets { ..two_towers, roads: two_towers.roads + "Kuje,Kwale,5\n" }
+  with_sheets(bad_road, () => {
     expect run("--tanker 2000")
       == refusal("roads.csv, line 4: Kwale isn't a tower, the depot or a junction of two roads")
-    write_file("towers.csv", towers_sheet.replace("420", "1420"))
+  })
+
+  with_sheets(Sheets { ..bad_road, towers: bad_road.towers.replace("420", "1420") }, () => {
     expect run("--tanker 2000")
       == refusal("towers.csv, line 3: the reading is more than the capacity")
     expect run_command("lost.csv roads.csv --tanker 1")
@@ -278,19 +295,27 @@ test "a mistake in a sheet is reported with its file and line" with scenarios {
 }
 
 test "two ignored columns can have the same heading" with scenarios {
-  with_sheets(() => {
-    rows = ",Remarks,Remarks\nKuje,1000,100,190,,5,10,,gate locked,new filter\n"
-    write_file("towers.csv", towers_sheet.lines()[0] + rows)
-    write_file("roads.csv", "note,from,to,minutes,Note\ntarred,depot,Kuje,60,checkpoint\n")
+  sheets = Sheets {
+    tower_headings: "{usual_headings},Remarks,Remarks",
+    towers: "Kuje,1000,100,190,,5,10,,gate locked,new filter\n",
+    road_headings: "note,from,to,minutes,Note",
+    roads: "tarred,depot,Kuje,60,checkpoint\n",
+  }
+
+  with_sheets(sheets, () => {
     expect run("--tanker 1000 --start 2027-01-07")
       == in_time_for_kuje("", "07:00", "08:30", "10:00")
   })
 }
 
 test "two columns that are read can't have the same heading" with scenarios {
-  rows = ",{each("reading", "Reading")}\nKuje,1000,100,190,,5,10,,700\n"
-  with_low_tower(() => {
-    write_file("towers.csv", towers_sheet.lines()[0] + rows)
+  sheets = Sheets {
+    ..low_tower,
+    tower_headings: "{usual_headings},{each("reading", "Reading")}",
+    towers: "Kuje,1000,100,190,,5,10,,700\n",
+  }
+
+  with_sheets(sheets, () => {
     expect run("--tanker 1000 --start 2027-01-07")
       == refusal("towers.csv, line 1: two columns have the same name")
   })
@@ -312,17 +337,8 @@ test "an option that makes no sense is refused" with scenarios {
     "--start 9999-12-31",
     "--stop-minutes 0",
   )
-  with_sheets(() => {
-    result = run("--tanker 2000 {option}")
-    expect result.exit_code == 2 and result.stdout == "" and result.stderr.contains(option[..6])
-  })
-}
-
-fn with_rows(tower_rows: Str, road_rows: Str, scene: fn()) {
-  with_sheets(() => {
-    write_file("towers.csv", "{towers_sheet.lines()[0]}\n{tower_rows}")
-    write_file("roads.csv", "from,to,minutes\n{road_rows}")
-    scene()
+  with_sheets(two_towers, () => {
+    expect_refused("--tanker 2000 {option}", naming: option[..6])
   })
 }
 
@@ -354,9 +370,8 @@ test "restocks of one day add up, and one after the last day is left out" with s
 
     """
   restocks = "--restock 2027-01-21:5000 --restock 2027-01-14:600 --restock 2027-01-14:400"
-  tower_rows = "Kuje,1000,100,190,,2.5,20,\n"
-  road_rows = "depot,Kuje,60\n"
-  with_rows(tower_rows, road_rows, () => {
+  sheets = Sheets { towers: "Kuje,1000,100,190,,2.5,20,\n", roads: "depot,Kuje,60\n" }
+  with_sheets(sheets, () => {
     expect run("--tanker 1000 --start 2027-01-07 --stock 311 {restocks}")
       == CommandResult { stdout }
   })
@@ -391,9 +406,12 @@ test "a restock that isn't needed splits no delivery, and feeds no early top-up"
 
     """
   restocks = "--restock 2027-01-14:2000"
-  tower_rows = "Abaji,1000,100,190,,2.5,20,Kwali\nKwali,1000,100,440,,2.5,20,\n"
-  road_rows = "depot,Abaji,150\ndepot,Kwali,150\n"
-  with_rows(tower_rows, road_rows, () => {
+  sheets = Sheets {
+    towers: "Abaji,1000,100,190,,2.5,20,Kwali\nKwali,1000,100,440,,2.5,20,\n",
+    roads: "depot,Abaji,150\ndepot,Kwali,150\n",
+  }
+
+  with_sheets(sheets, () => {
     expect run("--tanker 2000 --start 2027-01-07 --stock 1100 {restocks}")
       == CommandResult { stdout }
   })
@@ -401,7 +419,7 @@ test "a restock that isn't needed splits no delivery, and feeds no early top-up"
 
 test "restocks from the first day to the last are listed in date order" with scenarios {
   restocks = "--restock 2027-03-14:1000000000 --restock 2027-03-01:1 --restock 2027-03-14:5"
-  with_sheets(() => {
+  with_sheets(two_towers, () => {
     expect run("--tanker 2000 --stock 0 {restocks}").stdout
       .contains("The depot gets 1 L on Mon 1 Mar.\nThe depot gets 1,000,000,005 L on Sun 14 Mar.\n")
   })
@@ -422,17 +440,18 @@ test "a restock that's malformed or too early is refused" with scenarios {
     "2027-01-14:1000000001",
     "2027-06-14:0",
   )
-  with_low_tower(() => {
-    result = run("--tanker 1000 --start 2027-01-07 --stock 311 --restock {restock}")
-    expect result.exit_code == 2 and result.stdout == "" and result.stderr.contains("--restock")
+  with_sheets(low_tower, () => {
+    expect_refused(
+      "--tanker 1000 --start 2027-01-07 --stock 311 --restock {restock}",
+      naming: "--restock",
+    )
   })
 }
 
 test "a restock without a stock is refused" with scenarios {
   date = each("2027-01-14", "2027-06-14")
-  with_low_tower(() => {
-    result = run("--tanker 1000 --start 2027-01-07 --restock {date}:1000")
-    expect result.exit_code == 2 and result.stdout == "" and result.stderr.contains("--stock")
+  with_sheets(low_tower, () => {
+    expect_refused("--tanker 1000 --start 2027-01-07 --restock {date}:1000", naming: "--stock")
   })
 }
 
@@ -467,9 +486,12 @@ test "a relay leaves the early fuel that a restock can bring it in time" with sc
 
     """
   restocks = "--restock 2027-01-14:700"
-  tower_rows = "Abaji,1000,100,190,,2.5,20,Kwali\nKwali,1000,100,190,,2.5,20,\n"
-  road_rows = "depot,Abaji,60\nAbaji,Kwali,20\nKwali,depot,50\ndepot,Kwali,80\nKwali,Abaji,40\n"
-  with_rows(tower_rows, road_rows, () => {
+  sheets = Sheets {
+    towers: "Abaji,1000,100,190,,2.5,20,Kwali\nKwali,1000,100,190,,2.5,20,\n",
+    roads: "depot,Abaji,60\nAbaji,Kwali,20\nKwali,depot,50\ndepot,Kwali,80\nKwali,Abaji,40\n",
+  }
+
+  with_sheets(sheets, () => {
     expect run("--tanker 1000 --start 2027-01-07 --stock 622 {restocks}")
       == CommandResult { stdout }
   })
@@ -501,9 +523,8 @@ test "a short plan says what to order, and doesn't count on it" with scenarios {
       The depot's fuel runs out.
 
     """
-  tower_rows = "Kuje,1000,100,190,,2.5,20,\n"
-  road_rows = "depot,Kuje,60\n"
-  with_rows(tower_rows, road_rows, () => {
+  sheets = Sheets { towers: "Kuje,1000,100,190,,2.5,20,\n", roads: "depot,Kuje,60\n" }
+  with_sheets(sheets, () => {
     expect run("--tanker 1000 --start 2027-01-07 --stock 311")
       == CommandResult { exit_code: 1, stdout }
   })
@@ -541,9 +562,8 @@ test "an order covers the wait for a restock that comes too late" with scenarios
 
     """
   restocks = "--restock 2027-01-15:1000 --restock 2027-01-07:311"
-  tower_rows = "Kuje,1000,100,190,,2.5,20,\n"
-  road_rows = "depot,Kuje,60\n"
-  with_rows(tower_rows, road_rows, () => {
+  sheets = Sheets { towers: "Kuje,1000,100,190,,2.5,20,\n", roads: "depot,Kuje,60\n" }
+  with_sheets(sheets, () => {
     expect run("--tanker 1000 --start 2027-01-07 --stock 0 {restocks}")
       == CommandResult { exit_code: 1, stdout }
   })
@@ -583,9 +603,12 @@ test "a relay keeps the early fuel that no restock brings it in time" with scena
 
     """
   restocks = "--restock 2027-01-19:100"
-  tower_rows = "Abaji,1000,100,190,,2.5,20,Kwali\nKwali,1000,100,190,,2.5,20,\n"
-  road_rows = "depot,Abaji,60\nAbaji,Kwali,20\nKwali,depot,50\ndepot,Kwali,80\nKwali,Abaji,40\n"
-  with_rows(tower_rows, road_rows, () => {
+  sheets = Sheets {
+    towers: "Abaji,1000,100,190,,2.5,20,Kwali\nKwali,1000,100,190,,2.5,20,\n",
+    roads: "depot,Abaji,60\nAbaji,Kwali,20\nKwali,depot,50\ndepot,Kwali,80\nKwali,Abaji,40\n",
+  }
+
+  with_sheets(sheets, () => {
     expect run("--tanker 1000 --start 2027-01-07 --stock 622 {restocks}")
       == CommandResult { exit_code: 1, stdout }
   })
@@ -618,9 +641,12 @@ test "the break moves the later times of any day, and has no row" with scenarios
     None.
 
     """
-  tower_rows = "Kuje,1000,100,190,,2.5,20,\nAbaji,1000,100,440,,2.5,20,\n"
-  road_rows = "depot,Kuje,60\ndepot,Abaji,180\n"
-  with_rows(tower_rows, road_rows, () => {
+  sheets = Sheets {
+    towers: "Kuje,1000,100,190,,2.5,20,\nAbaji,1000,100,440,,2.5,20,\n",
+    roads: "depot,Kuje,60\ndepot,Abaji,180\n",
+  }
+
+  with_sheets(sheets, () => {
     expect run("--tanker 700 --start 2027-01-07 --break 13:00-14:00") == CommandResult { stdout }
   })
 }
@@ -649,9 +675,12 @@ test "a stop that's under way goes on after the break" with scenarios {
     None.
 
     """
-  tower_rows = "Kuje,1000,100,190,,2.5,20,Kwali\nKwali,1000,100,190,,2.5,20,\n"
-  road_rows = "depot,Kuje,60\nKuje,Kwali,20\n"
-  with_rows(tower_rows, road_rows, () => {
+  sheets = Sheets {
+    towers: "Kuje,1000,100,190,,2.5,20,Kwali\nKwali,1000,100,190,,2.5,20,\n",
+    roads: "depot,Kuje,60\nKuje,Kwali,20\n",
+  }
+
+  with_sheets(sheets, () => {
     expect run("--tanker 2000 --start 2027-01-07 --ready 11:15 --break 13:00-13:45")
       == CommandResult { stdout }
   })
@@ -684,9 +713,12 @@ test "a return as the break begins keeps its time, and the next run waits" with 
     None.
 
     """
-  tower_rows = "Kuje,1000,100,190,,2.5,20,Kwali\nKwali,1000,100,190,,2.5,20,\n"
-  road_rows = "depot,Kuje,60\ndepot,Kwali,30\n"
-  with_rows(tower_rows, road_rows, () => {
+  sheets = Sheets {
+    towers: "Kuje,1000,100,190,,2.5,20,Kwali\nKwali,1000,100,190,,2.5,20,\n",
+    roads: "depot,Kuje,60\ndepot,Kwali,30\n",
+  }
+
+  with_sheets(sheets, () => {
     expect run("--tanker 661 --start 2027-01-07 --ready 10:00 --break 13:00-14:00")
       == CommandResult { stdout }
   })
@@ -705,14 +737,15 @@ test "the first run allows for the break, and the ready time is given as it is" 
     ("13:20", "14:00", "15:30", "17:00"),
     ("15:00", "15:00", "16:30", "18:00"),
   )
-  with_rows("Kuje,1000,100,190,,2.5,20,\n", "depot,Kuje,60\n", () => {
+  sheets = Sheets { towers: "Kuje,1000,100,190,,2.5,20,\n", roads: "depot,Kuje,60\n" }
+  with_sheets(sheets, () => {
     expect run("--tanker 1000 --start 2027-01-07 --ready {ready} --break 13:00-14:00")
       == with_break_line(in_time_for_kuje(" at {ready}", starts, arrives, ends))
   })
 }
 
 test "a plan that's made during the break starts when it ends" with scenarios {
-  with_low_tower(() => {
+  with_sheets(low_tower, () => {
     set_clock(13h + 59m)
     expect run("--tanker 1000 --break 13:00-14:00")
       == with_break_line(in_time_for_kuje(" at 13:59", "14:00", "15:30", "17:00"))
@@ -721,7 +754,7 @@ test "a plan that's made during the break starts when it ends" with scenarios {
 
 test "a run that the break would push past dark isn't made" with scenarios {
   options = "--tanker 1000 --start 2027-01-07 --break 13:00-14:00 --daylight 07:00-16:00 --ready"
-  with_low_tower(() => {
+  with_sheets(low_tower, () => {
     expect run("{options} 12:00")
       == with_break_line(in_time_for_kuje(" at 12:00", "12:00", "14:30", "16:00"))
     expect run("{options} 12:01") == with_break_line(too_late_for_kuje("12:01"))
@@ -743,14 +776,13 @@ test "a break that's malformed or given twice is refused" with scenarios {
     "13:00-14:00 --break 13:00-14:00",
     "10:00-10:15 --break=13:00-14:00",
   )
-  with_low_tower(() => {
-    result = run("--tanker 1000 --start 2027-01-07 --break {given}")
-    expect result.exit_code == 2 and result.stdout == "" and result.stderr.contains("--break")
+  with_sheets(low_tower, () => {
+    expect_refused("--tanker 1000 --start 2027-01-07 --break {given}", naming: "--break")
   })
 }
 
 test "another option that's given twice has its last value" with scenarios {
-  with_low_tower(() => {
+  with_sheets(low_tower, () => {
     expect run("--tanker 1000 --start 2027-01-07 --ready 08:00 --ready 19:45")
       == too_late_for_kuje("19:45")
   })
@@ -788,9 +820,12 @@ test "a stop comes a day early, if that makes time for another tower" with scena
     None.
 
     """
-  tower_rows = "Abaji,1000,100,230,,6,10,\nBwari,3000,100,150,,4,10,\nKuje,1000,100,230,,6,10,\n"
-  road_rows = "depot,Abaji,140\nAbaji,Bwari,20\nBwari,depot,150\ndepot,Bwari,160\ndepot,Kuje,170\n"
-  with_rows(tower_rows, road_rows, () => {
+  sheets = Sheets {
+    towers: "Abaji,1000,100,230,,6,10,\nBwari,3000,100,150,,4,10,\nKuje,1000,100,230,,6,10,\n",
+    roads: "depot,Abaji,140\nAbaji,Bwari,20\nBwari,depot,150\ndepot,Bwari,160\ndepot,Kuje,170\n",
+  }
+
+  with_sheets(sheets, () => {
     expect run("--tanker 5000 --start 2027-01-07") == CommandResult { stdout }
   })
 }
@@ -815,9 +850,13 @@ test "a tower whose row is lost to ditto marks is named as a junction" with scen
     Taken as junctions, with no tank: Abaji.
 
     """
-  with_rows("", "depot,Kuje,60\nKuje,Abaji,30\nAbaji,depot,20\n", () => {
-    rows = ",remarks\nKuje,1000,100,900,,5,10,,\"\nAbaji,1000,100,190,,5,10,,\"\n"
-    write_file("towers.csv", towers_sheet.lines()[0] + rows)
+  sheets = Sheets {
+    tower_headings: "{usual_headings},remarks",
+    towers: "Kuje,1000,100,900,,5,10,,\"\nAbaji,1000,100,190,,5,10,,\"\n",
+    roads: "depot,Kuje,60\nKuje,Abaji,30\nAbaji,depot,20\n",
+  }
+
+  with_sheets(sheets, () => {
     expect run("--tanker 2000 --start 2027-01-07") == CommandResult { stdout }
   })
 }
@@ -825,8 +864,12 @@ test "a tower whose row is lost to ditto marks is named as a junction" with scen
 test "each junction is named once, as the roads first have it" with scenarios {
   stdout = in_time_for_kuje("", "07:00", "08:30", "10:00").stdout
     + "\nTaken as junctions, with no tank: Zuba, Giri junction.\n"
-  road_rows = "Zuba,Giri junction,20\nGIRI JUNCTION,kuje,25\nDepot,zuba,15\n"
-  with_rows("Kuje,1000,100,190,,5,10,\n", road_rows, () => {
+  sheets = Sheets {
+    ..low_tower,
+    roads: "Zuba,Giri junction,20\nGIRI JUNCTION,kuje,25\nDepot,zuba,15\n",
+  }
+
+  with_sheets(sheets, () => {
     expect run("--tanker 1000 --start 2027-01-07") == CommandResult { stdout }
   })
 }
@@ -857,7 +900,8 @@ test "every place on the roads is the depot, a tank or a printed junction" (
     from = to.lower_ascii()
   }
 
-  with_rows(tower_rows, road_rows + "Kuje,depot,15\n", () => {
+  sheets = Sheets { towers: tower_rows, roads: road_rows + "Kuje,depot,15\n" }
+  with_sheets(sheets, () => {
     result = run("--tanker 1000 --start 2027-01-07")
     tanks = (result.stdout.cut_text("TANKS").1 else "").cut_text("AT RISK").0
     expect ring.all(name => junctions.has(name) != tanks.contains("\n{name.lower_ascii()} "))
@@ -873,8 +917,12 @@ test "every place on the roads is the depot, a tank or a printed junction" (
 }
 
 test "a reading with last year's date is refused" with scenarios {
-  tower_rows = "Kuje,1000,100,950,2026-01-06,5,10,Abaji\nAbaji,1000,100,300,,5,10,\n"
-  with_rows(tower_rows, "depot,Kuje,60\nKuje,Abaji,30\n", () => {
+  sheets = Sheets {
+    towers: "Kuje,1000,100,950,2026-01-06,5,10,Abaji\nAbaji,1000,100,300,,5,10,\n",
+    roads: "depot,Kuje,60\nKuje,Abaji,30\n",
+  }
+
+  with_sheets(sheets, () => {
     expect run("--tanker 2000 --start 2027-01-07 --stock 800") == refusal(
       "towers.csv, line 2: read_on is more than 90 days before the plan's start, 2027-01-07"
     )
@@ -882,7 +930,8 @@ test "a reading with last year's date is refused" with scenarios {
 }
 
 test "a reading can be 90 days old, and no more" with scenarios {
-  with_rows("Kuje,1000,100,900,2026-10-09,2,2,\n", "depot,Kuje,60\n", () => {
+  sheets = Sheets { towers: "Kuje,1000,100,900,2026-10-09,2,2,\n", roads: "depot,Kuje,60\n" }
+  with_sheets(sheets, () => {
     result = run("--tanker 1000 --start 2027-01-07")
     expect result.exit_code == 0
     expect result.stdout.contains(
@@ -924,9 +973,12 @@ test "an order that changes the first day's runs says to plan again now" with sc
       The depot's fuel runs out.
 
     """
-  tower_rows =
-    "Kuje,1000,100,190,,5,10,\nAbaji,1000,100,700,,5,10,Dobi\nDobi,1000,100,1000,,1,10,\n"
-  with_rows(tower_rows, "depot,Kuje,60\ndepot,Abaji,30\nAbaji,Dobi,10\n", () => {
+  sheets = Sheets {
+    towers: "Kuje,1000,100,190,,5,10,\nAbaji,1000,100,700,,5,10,Dobi\nDobi,1000,100,1000,,1,10,\n",
+    roads: "depot,Kuje,60\ndepot,Abaji,30\nAbaji,Dobi,10\n",
+  }
+
+  with_sheets(sheets, () => {
     options = "--tanker 1000 --start 2027-01-07 --stock 150"
     expect run(options) == CommandResult { exit_code: 1, stdout }
     restocked = run("{options} --restock 2027-01-10:662")
@@ -936,9 +988,9 @@ test "an order that changes the first day's runs says to plan again now" with sc
 
 test "a break with no minute of daylight is refused" with scenarios {
   given = each("01:00-02:00", "06:00-07:00", "18:00-19:00")
-  with_rows("Kuje,1000,100,190,,5,10,\n", "depot,Kuje,280\n", () => {
-    result = run("--tanker 1000 --start 2027-01-07 --break {given}")
-    expect result.exit_code == 2 and result.stdout == "" and result.stderr.contains("--break")
+  sheets = Sheets { ..low_tower, roads: "depot,Kuje,280\n" }
+  with_sheets(sheets, () => {
+    expect_refused("--tanker 1000 --start 2027-01-07 --break {given}", naming: "--break")
   })
 }
 
@@ -949,7 +1001,7 @@ test "a break with one minute of daylight is allowed for" with scenarios {
   )
   stdout =
     expected.stdout.replace("Wed 20 Jan\n", "Wed 20 Jan\nThe driver's break is {given} each day.\n")
-  with_low_tower(() => {
+  with_sheets(low_tower, () => {
     expect run("--tanker 1000 --start 2027-01-07 --break {given}") == CommandResult { stdout }
   })
 }
@@ -969,7 +1021,7 @@ test "a break is accepted exactly if it takes some of the daylight that's given"
     if daylight[0] <= minute < daylight[1] { takes_daylight = true }
   }
 
-  with_low_tower(() => {
+  with_sheets(low_tower, () => {
     result =
       run("--tanker 1000 --ready {report.clock(ready)} --break {spans[1]} --daylight {spans[0]}")
     expect (result.exit_code == 2) == not takes_daylight
