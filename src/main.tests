@@ -1,12 +1,13 @@
 // These tests run the real main on a simulated machine, where it's 10:00 on Monday 2027-03-01 in
-// Nigeria.
+// Nigeria. Those in command/ use the same helpers, and have a file for each subject.
 import tasks
 import server/scenarios { CommandResult, move_clock, run_command }
 
-const usual_headings = "name,capacity,reserve,reading,read_on,burn_per_hour,outage_hours,relays_for"
+pub const usual_headings =
+  "name,capacity,reserve,reading,read_on,burn_per_hour,outage_hours,relays_for"
 
 // `towers` and `roads` are the rows under the headings.
-data Sheets {
+pub data Sheets {
   towers: Text,
   roads: Text,
   tower_headings: Text = usual_headings,
@@ -14,30 +15,89 @@ data Sheets {
 }
 
 // Both are safe for five days, and one run can serve them.
-const two_towers = Sheets {
+pub const two_towers = Sheets {
   towers: "Kuje,1000,100,400,,5,10,\nKwali,1000,100,420,,5,10,",
   roads: "depot,Kuje,60\nKuje,Kwali,15\n",
 }
 
 // Kuje is at risk tomorrow unless it gets fuel today, and its round trip takes three hours.
-const low_tower = Sheets { towers: "Kuje,1000,100,190,,5,10,\n", roads: "depot,Kuje,60\n" }
+pub const low_tower = Sheets { towers: "Kuje,1000,100,190,,5,10,\n", roads: "depot,Kuje,60\n" }
 
-fn with_sheets(sheets: Sheets, scene: fn()) {
+pub fn with_sheets(sheets: Sheets, scene: fn()) {
   towers_csv = "{sheets.tower_headings}\n{sheets.towers}"
   roads_csv = "{sheets.road_headings}\n{sheets.roads}"
   files = [("towers.csv", towers_csv.bytes), ("roads.csv", roads_csv.bytes)]
   scenarios.run(main, autostart: false, files: files, scene)
 }
 
-fn run(options: Str) -> CommandResult { run_command("towers.csv roads.csv {options}") }
+pub fn run(options: Str) -> CommandResult { run_command("towers.csv roads.csv {options}") }
 
-fn refusal(message: Str) -> CommandResult {
+pub fn refusal(message: Str) -> CommandResult {
   CommandResult { exit_code: 2, stderr: "diesel-runs: {message}\n" }
 }
 
-fn expect_refused(options: Str, naming: Str) {
+pub fn expect_refused(options: Str, naming: Str) {
   result = run(options)
   expect result.exit_code == 2 and result.stdout == "" and result.stderr.contains(naming)
+}
+
+const thursday = time.Date { year: 2027, month: 1, day: 7 }
+
+// Sets the clock to this long after Thursday's midnight in Nigeria, which is 23:00 UTC. It aims
+// for the middle of the second, because move_clock rounds down.
+pub fn set_clock(since_midnight: Duration) {
+  move_clock(thursday.start_of_day() - 1h + since_midnight + 500ms - Clock.now())
+}
+
+// The plan for `low_tower`, if its run is made on the first day.
+pub fn in_time_for_kuje(shown: Str, starts: Str, arrives: Str, ends: Str) -> CommandResult {
+  stdout = """
+    RUNS from Thu 7 Jan 2027{shown} to Wed 20 Jan
+
+    Run  Day        Time   Place  Liters
+      1  Thu 7 Jan  {starts}  depot   1,000  loaded
+                    {arrives}  Kuje      810  661 needed + 149 top-up
+                    {ends}  depot     190  returned
+
+    Loaded 1,000 L = delivered 810 L + returned 190 L.
+
+    TANKS, in liters
+
+    Tower  Relays for  Burn/day  Reserve  Start  Delivered  End  Low if left
+    Kuje            0        50      100    190        810  300  Fri 8 Jan
+
+    AT RISK through Thu 21 Jan
+
+    None.
+
+    """
+  CommandResult { stdout }
+}
+
+// The plan for `low_tower`, if its run has to wait for the second day.
+pub fn too_late_for_kuje(ready: Str) -> CommandResult {
+  stdout = """
+    RUNS from Thu 7 Jan 2027 at {ready} to Wed 20 Jan
+
+    Run  Day        Time   Place  Liters
+      1  Fri 8 Jan  07:00  depot   1,000  loaded
+                    08:30  Kuje      860  661 needed + 199 top-up
+                    10:00  depot     140  returned
+
+    Loaded 1,000 L = delivered 860 L + returned 140 L.
+
+    TANKS, in liters
+
+    Tower  Relays for  Burn/day  Reserve  Start  Delivered  End  Low if left
+    Kuje            0        50      100    190        860  350  Fri 8 Jan
+
+    AT RISK through Thu 21 Jan
+
+    Kuje may be at or below its reserve: Fri 8 Jan.
+      The tanker has no time for it before then.
+
+    """
+  CommandResult { exit_code: 1, stdout }
 }
 
 test "prints the runs, with liters for each stop" with scenarios {
@@ -119,154 +179,6 @@ test "a top-up adds no more driving than is allowed" with scenarios {
   with_sheets(sheets, () => {
     expect run("--tanker 2000 --nearby-minutes 30").stdout.contains("09:15  Kwali")
     expect not run("--tanker 2000 --nearby-minutes 29").stdout.contains("09:15  Kwali")
-  })
-}
-
-const thursday = time.Date { year: 2027, month: 1, day: 7 }
-
-// Sets the clock to this long after Thursday's midnight in Nigeria, which is 23:00 UTC. It aims
-// for the middle of the second, because move_clock rounds down.
-fn set_clock(since_midnight: Duration) {
-  move_clock(thursday.start_of_day() - 1h + since_midnight + 500ms - Clock.now())
-}
-
-fn too_late_for_kuje(ready: Str) -> CommandResult {
-  stdout = """
-    RUNS from Thu 7 Jan 2027 at {ready} to Wed 20 Jan
-
-    Run  Day        Time   Place  Liters
-      1  Fri 8 Jan  07:00  depot   1,000  loaded
-                    08:30  Kuje      860  661 needed + 199 top-up
-                    10:00  depot     140  returned
-
-    Loaded 1,000 L = delivered 860 L + returned 140 L.
-
-    TANKS, in liters
-
-    Tower  Relays for  Burn/day  Reserve  Start  Delivered  End  Low if left
-    Kuje            0        50      100    190        860  350  Fri 8 Jan
-
-    AT RISK through Thu 21 Jan
-
-    Kuje may be at or below its reserve: Fri 8 Jan.
-      The tanker has no time for it before then.
-
-    """
-  CommandResult { exit_code: 1, stdout }
-}
-
-test "a plan that's made in the evening doesn't count on that morning's run" with scenarios {
-  with_sheets(low_tower, () => {
-    set_clock(19h + 45m + 30s)
-    expect run("--tanker 1000") == too_late_for_kuje("19:45")
-  })
-}
-
-type Second = Int where 0 <= it < 60
-
-test "whenever a plan is made, its first run is the first that can still be made" (
-  minute: MinuteOfDay,
-  second: Second,
-) with scenarios {
-  with_sheets(low_tower, () => {
-    set_clock(1m * minute + 1s * second)
-    result = run("--tanker 1000")
-    now = report.clock(minute)
-    if now > "15:00" {
-      expect result == too_late_for_kuje(now)
-    } else {
-      (shown, starts) = if now > "07:00" { (" at {now}", now) } else { ("", "07:00") }
-      expect result.exit_code == 0
-      expect result.stdout.starts_with("RUNS from Thu 7 Jan 2027{shown} to Wed 20 Jan\n")
-      expect result.stdout.contains("1  Thu 7 Jan  {starts}  depot")
-    }
-  })
-}
-
-test "a start that's given has all of its daylight, even if it's today" with scenarios {
-  with_sheets(low_tower, () => {
-    set_clock(19h)
-    result = run("--tanker 1000 --start 2027-01-07")
-    expect result.exit_code == 0 and result.stdout.contains("1  Thu 7 Jan  07:00  depot")
-    expect result.stdout.starts_with("RUNS from Thu 7 Jan 2027 to Wed 20 Jan\n")
-  })
-}
-
-fn in_time_for_kuje(shown: Str, starts: Str, arrives: Str, ends: Str) -> CommandResult {
-  stdout = """
-    RUNS from Thu 7 Jan 2027{shown} to Wed 20 Jan
-
-    Run  Day        Time   Place  Liters
-      1  Thu 7 Jan  {starts}  depot   1,000  loaded
-                    {arrives}  Kuje      810  661 needed + 149 top-up
-                    {ends}  depot     190  returned
-
-    Loaded 1,000 L = delivered 810 L + returned 190 L.
-
-    TANKS, in liters
-
-    Tower  Relays for  Burn/day  Reserve  Start  Delivered  End  Low if left
-    Kuje            0        50      100    190        810  300  Fri 8 Jan
-
-    AT RISK through Thu 21 Jan
-
-    None.
-
-    """
-  CommandResult { stdout }
-}
-
-test "the first day begins at the later of the ready time and daylight" with scenarios {
-  // The first day is today either way, and the present time no longer counts.
-  options = "--tanker 1000{each("", " --start 2027-01-07")} --ready"
-  with_sheets(low_tower, () => {
-    set_clock(16h)
-    expect run("{options} 05:00") == in_time_for_kuje("", "07:00", "08:30", "10:00")
-    expect run("{options} 07:00") == in_time_for_kuje("", "07:00", "08:30", "10:00")
-    expect run("{options} 07:01") == in_time_for_kuje(" at 07:01", "07:01", "08:31", "10:01")
-    expect run("{options} 15:00") == in_time_for_kuje(" at 15:00", "15:00", "16:30", "18:00")
-    expect run("{options} 15:01") == too_late_for_kuje("15:01")
-    expect run("{options} 19:45") == too_late_for_kuje("19:45")
-    expect run("{options} 08:00 --daylight 09:00-18:00")
-      == in_time_for_kuje("", "09:00", "10:30", "12:00")
-  })
-}
-
-test "what's left of the first day goes to a relay, and the other tower is listed" with scenarios {
-  stdout = """
-    RUNS from Thu 7 Jan 2027 at 13:00 to Wed 20 Jan
-
-    Run  Day        Time   Place  Liters
-      1  Thu 7 Jan  13:00  depot   1,000  loaded
-                    15:00  Kwali     810  661 needed + 149 top-up
-                    17:00  depot     190  returned
-
-      2  Fri 8 Jan  07:00  depot   1,000  loaded
-                    09:00  Abaji     890  691 needed + 199 top-up
-                    11:00  depot     110  returned
-
-    Loaded 2,000 L = delivered 1,700 L + returned 300 L.
-
-    TANKS, in liters
-
-    Tower  Relays for  Burn/day  Reserve  Start  Delivered  End  Low if left
-    Abaji           0        50      100    160        890  350  Fri 8 Jan
-    Kwali           1        50      100    190        810  300  Fri 8 Jan
-
-    AT RISK through Thu 21 Jan
-
-    Abaji may be at or below its reserve: Fri 8 Jan.
-      The tanker has no time for it before then.
-
-    """
-  sheets = Sheets {
-    towers: "Abaji,1000,100,160,,5,10,\nKwali,1000,100,190,,5,10,Abaji\n",
-    roads: "depot,Abaji,90\ndepot,Kwali,90\n",
-  }
-
-  with_sheets(sheets, () => {
-    expect run("--tanker 1000 --start 2027-01-07 --ready 13:00")
-      == CommandResult { exit_code: 1, stdout }
   })
 }
 
