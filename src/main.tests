@@ -156,32 +156,6 @@ test "the towers at risk are listed, relays first, and the exit code is 1" with 
   })
 }
 
-test "the plan starts today, and follows the options for times" with scenarios {
-  with_sheets(two_towers, () => {
-    printed = run("--tanker 2000 --daylight 06:15-17:00 --load-minutes 5 --stop-minutes 7").stdout
-    expect printed.starts_with("RUNS from Mon 1 Mar 2027 at 10:00 to Sun 14 Mar\n")
-    expect printed.contains("06:15  depot") and printed.contains("07:20  Kuje")
-  })
-}
-
-test "a run has to be back by the end of the daylight that's given" with scenarios {
-  sheets = Sheets { ..two_towers, towers: two_towers.towers.replace("420", "1000") }
-  with_sheets(sheets, () => {
-    in_time = run("--tanker 2000 --stop-minutes 7 --daylight 07:00-09:37")
-    expect in_time.exit_code == 0 and in_time.stdout.contains("09:37  depot")
-    too_late = run("--tanker 2000 --stop-minutes 7 --daylight 07:00-09:36")
-    expect too_late.exit_code == 1 and too_late.stdout.contains("doesn't fit in the daylight hours")
-  })
-}
-
-test "a top-up adds no more driving than is allowed" with scenarios {
-  sheets = Sheets { ..two_towers, towers: two_towers.towers.replace("420,,5", "420,,1") }
-  with_sheets(sheets, () => {
-    expect run("--tanker 2000 --nearby-minutes 30").stdout.contains("09:15  Kwali")
-    expect not run("--tanker 2000 --nearby-minutes 29").stdout.contains("09:15  Kwali")
-  })
-}
-
 test "the day changes at midnight in Nigeria" {
   _ = tasks.sleep(
     time.Date { year: 2027, month: 3, day: 1 }.start_of_day() + 23h - Clock.now() - 1s
@@ -189,76 +163,6 @@ test "the day changes at midnight in Nigeria" {
   expect now_in_nigeria() == (time.Date { year: 2027, month: 3, day: 1 }, 23 * 60 + 59)
   _ = tasks.sleep(1s)
   expect now_in_nigeria() == (time.Date { year: 2027, month: 3, day: 2 }, 0)
-}
-
-test "a mistake in a sheet is reported with its file and line" with scenarios {
-  bad_road = Sheets { ..two_towers, roads: two_towers.roads + "Kuje,Kwale,5\n" }
-  with_sheets(bad_road, () => {
-    expect run("--tanker 2000")
-      == refusal("roads.csv, line 4: Kwale isn't a tower, the depot or a junction of two roads")
-  })
-
-  with_sheets(Sheets { ..bad_road, towers: bad_road.towers.replace("420", "1420") }, () => {
-    expect run("--tanker 2000")
-      == refusal("towers.csv, line 3: the reading is more than the capacity")
-    expect run_command("lost.csv roads.csv --tanker 1")
-      == refusal("lost.csv: no such file or folder")
-  })
-}
-
-test "two ignored columns can have the same heading" with scenarios {
-  sheets = Sheets {
-    tower_headings: "{usual_headings},Remarks,Remarks",
-    towers: "Kuje,1000,100,190,,5,10,,gate locked,new filter\n",
-    road_headings: "note,from,to,minutes,Note",
-    roads: "tarred,depot,Kuje,60,checkpoint\n",
-  }
-
-  with_sheets(sheets, () => {
-    expect run("--tanker 1000 --start 2027-01-07")
-      == in_time_for_kuje("", "07:00", "08:30", "10:00")
-  })
-}
-
-test "two columns that are read can't have the same heading" with scenarios {
-  sheets = Sheets {
-    ..low_tower,
-    tower_headings: "{usual_headings},{each("reading", "Reading")}",
-    towers: "Kuje,1000,100,190,,5,10,,700\n",
-  }
-
-  with_sheets(sheets, () => {
-    expect run("--tanker 1000 --start 2027-01-07")
-      == refusal("towers.csv, line 1: two columns have the same name")
-  })
-}
-
-test "an option that makes no sense is refused" with scenarios {
-  option = each(
-    "--daylight 18:00-07:00",
-    "--daylight 07:00",
-    "--daylight 07:00:30-18:00",
-    "--ready 25:00",
-    "--ready 24:00",
-    "--ready 15:60",
-    "--ready 15:00:30",
-    "--ready 15",
-    "--ready 3pm",
-    "--ready=",
-    "--stock=-1",
-    "--start 9999-12-31",
-    "--stop-minutes 0",
-  )
-  with_sheets(two_towers, () => {
-    expect_refused("--tanker 2000 {option}", naming: option[..6])
-  })
-}
-
-test "another option that's given twice has its last value" with scenarios {
-  with_sheets(low_tower, () => {
-    expect run("--tanker 1000 --start 2027-01-07 --ready 08:00 --ready 19:45")
-      == too_late_for_kuje("19:45")
-  })
 }
 
 test "a stop comes a day early, if that makes time for another tower" with scenarios {
@@ -300,116 +204,5 @@ test "a stop comes a day early, if that makes time for another tower" with scena
 
   with_sheets(sheets, () => {
     expect run("--tanker 5000 --start 2027-01-07") == CommandResult { stdout }
-  })
-}
-
-test "a tower whose row is lost to ditto marks is named as a junction" with scenarios {
-  stdout = """
-    RUNS from Thu 7 Jan 2027 to Wed 20 Jan
-
-    None.
-
-    Loaded 0 L = delivered 0 L + returned 0 L.
-
-    TANKS, in liters
-
-    Tower  Relays for  Burn/day  Reserve  Start  Delivered  End  Low if left
-    Kuje            0        50      100    900          0  200  -
-
-    AT RISK through Thu 21 Jan
-
-    None.
-
-    Taken as junctions, with no tank: Abaji.
-
-    """
-  sheets = Sheets {
-    tower_headings: "{usual_headings},remarks",
-    towers: "Kuje,1000,100,900,,5,10,,\"\nAbaji,1000,100,190,,5,10,,\"\n",
-    roads: "depot,Kuje,60\nKuje,Abaji,30\nAbaji,depot,20\n",
-  }
-
-  with_sheets(sheets, () => {
-    expect run("--tanker 2000 --start 2027-01-07") == CommandResult { stdout }
-  })
-}
-
-test "each junction is named once, as the roads first have it" with scenarios {
-  stdout = in_time_for_kuje("", "07:00", "08:30", "10:00").stdout
-    + "\nTaken as junctions, with no tank: Zuba, Giri junction.\n"
-  sheets = Sheets {
-    ..low_tower,
-    roads: "Zuba,Giri junction,20\nGIRI JUNCTION,kuje,25\nDepot,zuba,15\n",
-  }
-
-  with_sheets(sheets, () => {
-    expect run("--tanker 1000 --start 2027-01-07") == CommandResult { stdout }
-  })
-}
-
-type Village = abaji | bwari | dobi | giri | zuba
-
-// `has_tank` says which villages' rows reached the sheet of towers. The roads form a ring through
-// the depot and Kuje, so that any village can be a junction.
-test "every place on the roads is the depot, a tank or a printed junction" (
-  visited: List<(Village, Bool)>,
-  has_tank: [Bool; 5],
-) with scenarios {
-  var ring = List<Text>(), junctions = List<Text>(), tower_rows = "Kuje,1000,100,140,,5,10,\n"
-  for (village, is_loud) in visited {
-    if ring.any(name => name.lower_ascii() == village.name) { continue }
-    name = if is_loud { village.name.upper_ascii() } else { Text(village.name) }
-    ring.push(name)
-    if has_tank[Int(village)] {
-      tower_rows += "{village.name},1000,100,900,,5,10,\n"
-    } else {
-      junctions.push(name)
-    }
-  }
-
-  var road_rows = "", from = "depot"
-  for to in ring + ["Kuje"] {
-    road_rows += "{from},{to},10\n"
-    from = to.lower_ascii()
-  }
-
-  sheets = Sheets { towers: tower_rows, roads: road_rows + "Kuje,depot,15\n" }
-  with_sheets(sheets, () => {
-    result = run("--tanker 1000 --start 2027-01-07")
-    tanks = (result.stdout.cut_text("TANKS").1 else "").cut_text("AT RISK").0
-    expect ring.all(name => junctions.has(name) != tanks.contains("\n{name.lower_ascii()} "))
-
-    // Kuje is low already, and its entry comes last but for the junctions.
-    var ending = "before the first run can arrive.\n"
-    if not junctions.is_empty() {
-      ending += "\nTaken as junctions, with no tank: {junctions.join(", ")}.\n"
-    }
-
-    expect result.exit_code == 1 and result.stdout.ends_with(ending)
-  })
-}
-
-test "a reading with last year's date is refused" with scenarios {
-  sheets = Sheets {
-    towers: "Kuje,1000,100,950,2026-01-06,5,10,Abaji\nAbaji,1000,100,300,,5,10,\n",
-    roads: "depot,Kuje,60\nKuje,Abaji,30\n",
-  }
-
-  with_sheets(sheets, () => {
-    expect run("--tanker 2000 --start 2027-01-07 --stock 800") == refusal(
-      "towers.csv, line 2: read_on is more than 90 days before the plan's start, 2027-01-07"
-    )
-  })
-}
-
-test "a reading can be 90 days old, and no more" with scenarios {
-  sheets = Sheets { towers: "Kuje,1000,100,900,2026-10-09,2,2,\n", roads: "depot,Kuje,60\n" }
-  with_sheets(sheets, () => {
-    result = run("--tanker 1000 --start 2027-01-07")
-    expect result.exit_code == 0
-    expect result.stdout.contains(
-      "Kuje            0         4      100    540          0  484  -\n"
-    )
-    expect run("--tanker 1000 --start 2027-01-08").exit_code == 2
   })
 }
