@@ -130,6 +130,39 @@ test "prints the runs, with liters for each stop" with scenarios {
   })
 }
 
+test "a nearby tower that needs nothing is topped up" with scenarios {
+  stdout = """
+    RUNS from Thu 7 Jan 2027 to Wed 20 Jan
+
+    Run  Day        Time   Place  Liters
+      1  Thu 7 Jan  07:00  depot   2,000  loaded
+                    08:30  Kuje      810  661 needed + 149 top-up
+                    09:15  Kwali     580  top-up
+                    11:00  depot     610  returned
+
+    Loaded 2,000 L = delivered 1,390 L + returned 610 L.
+
+    TANKS, in liters
+
+    Tower  Relays for  Burn/day  Reserve  Start  Delivered  End  Low if left
+    Kuje            0        50      100    190        810  300  Fri 8 Jan
+    Kwali           0        10      100    420        580  860  -
+
+    AT RISK through Thu 21 Jan
+
+    None.
+
+    """
+  sheets = Sheets {
+    towers: "Kuje,1000,100,190,,5,10,\nKwali,1000,100,420,,1,10,\n",
+    roads: "depot,Kuje,60\nKuje,Kwali,15\n",
+  }
+
+  with_sheets(sheets, () => {
+    expect run("--tanker 2000 --start 2027-01-07") == CommandResult { stdout }
+  })
+}
+
 test "the towers at risk are listed, relays first, and the exit code is 1" with scenarios {
   expected = """
     AT RISK through Thu 21 Jan
@@ -153,6 +186,124 @@ test "the towers at risk are listed, relays first, and the exit code is 1" with 
   with_sheets(sheets, () => {
     result = run("--tanker 2000 --stock 600 --start 2027-01-07")
     expect result.exit_code == 1 and result.stdout.ends_with(expected)
+  })
+}
+
+test "a tower that has no road, or is too far, is listed with that reason" with scenarios {
+  stdout = """
+    RUNS from Thu 7 Jan 2027 to Wed 20 Jan
+
+    Run  Day        Time   Place  Liters
+      1  Thu 7 Jan  07:00  depot   1,000  loaded
+                    08:30  Kuje      880  731 needed + 149 top-up
+                    10:00  depot     120  returned
+
+    Loaded 1,000 L = delivered 880 L + returned 120 L.
+
+    TANKS, in liters
+
+    Tower  Relays for  Burn/day  Reserve  Start  Delivered  End  Low if left
+    Dobi            0        50      100    700          0    0  Mon 18 Jan
+    Abaji           0        50      100    400          0    0  Tue 12 Jan
+    Kuje            0        50      100    120        880  300  Thu 7 Jan
+
+    AT RISK through Thu 21 Jan
+
+    Kuje may be at or below its reserve: Thu 7 Jan.
+      It may reach its reserve before the first run can arrive.
+
+    Abaji may be at or below its reserve: Tue 12 Jan to Thu 21 Jan.
+      It may run dry: Thu 14 Jan to Thu 21 Jan.
+      The round trip doesn't fit in the daylight hours.
+
+    Dobi may be at or below its reserve: Mon 18 Jan to Thu 21 Jan.
+      It may run dry: Wed 20 Jan to Thu 21 Jan.
+      No road leads there from the depot.
+
+    """
+  sheets = Sheets {
+    towers: "Dobi,1000,100,700,,5,10,\nAbaji,1000,100,400,,5,10,\nKuje,1000,100,120,,5,10,\n",
+    roads: "depot,Kuje,60\ndepot,Abaji,301\n",
+  }
+
+  with_sheets(sheets, () => {
+    expect run("--tanker 1000 --start 2027-01-07") == CommandResult { exit_code: 1, stdout }
+  })
+}
+
+test "a tank that's too small gets a run every day, and is still listed" with scenarios {
+  stdout = """
+    RUNS from Thu 7 Jan 2027 to Wed 20 Jan
+
+    Run  Day         Time   Place  Liters
+      1  Fri 8 Jan   07:00  depot   1,000  loaded
+                     08:30  Kuje       50  needed
+                     10:00  depot     950  returned
+
+      2  Sat 9 Jan   07:00  depot   1,000  loaded
+                     08:30  Kuje       50  needed
+                     10:00  depot     950  returned
+
+      3  Sun 10 Jan  07:00  depot   1,000  loaded
+                     08:30  Kuje       50  needed
+                     10:00  depot     950  returned
+
+      4  Mon 11 Jan  07:00  depot   1,000  loaded
+                     08:30  Kuje       50  needed
+                     10:00  depot     950  returned
+
+      5  Tue 12 Jan  07:00  depot   1,000  loaded
+                     08:30  Kuje       50  needed
+                     10:00  depot     950  returned
+
+      6  Wed 13 Jan  07:00  depot   1,000  loaded
+                     08:30  Kuje       50  needed
+                     10:00  depot     950  returned
+
+      7  Thu 14 Jan  07:00  depot   1,000  loaded
+                     08:30  Kuje       50  needed
+                     10:00  depot     950  returned
+
+      8  Fri 15 Jan  07:00  depot   1,000  loaded
+                     08:30  Kuje       50  needed
+                     10:00  depot     950  returned
+
+      9  Sat 16 Jan  07:00  depot   1,000  loaded
+                     08:30  Kuje       50  needed
+                     10:00  depot     950  returned
+
+     10  Sun 17 Jan  07:00  depot   1,000  loaded
+                     08:30  Kuje       50  needed
+                     10:00  depot     950  returned
+
+     11  Mon 18 Jan  07:00  depot   1,000  loaded
+                     08:30  Kuje       50  needed
+                     10:00  depot     950  returned
+
+     12  Tue 19 Jan  07:00  depot   1,000  loaded
+                     08:30  Kuje       50  needed
+                     10:00  depot     950  returned
+
+     13  Wed 20 Jan  07:00  depot   1,000  loaded
+                     08:30  Kuje       50  needed
+                     10:00  depot     950  returned
+
+    Loaded 13,000 L = delivered 650 L + returned 12,350 L.
+
+    TANKS, in liters
+
+    Tower  Relays for  Burn/day  Reserve  Start  Delivered  End  Low if left
+    Kuje            0        50      100    200        650  150  Fri 8 Jan
+
+    AT RISK through Thu 21 Jan
+
+    Kuje may be at or below its reserve: Fri 8 Jan to Thu 21 Jan.
+      Its tank is too small to be safe, even with a delivery every day.
+
+    """
+  sheets = Sheets { towers: "Kuje,200,100,200,,5,10,\n", roads: "depot,Kuje,60\n" }
+  with_sheets(sheets, () => {
+    expect run("--tanker 1000 --start 2027-01-07") == CommandResult { exit_code: 1, stdout }
   })
 }
 

@@ -154,6 +154,33 @@ test "a run that the break would push past dark isn't made" with scenarios {
   })
 }
 
+test "a break that covers the daylight leaves no runs" with scenarios {
+  stdout = """
+    RUNS from Thu 7 Jan 2027 to Wed 20 Jan
+    The driver's break is 06:00-19:00 each day.
+
+    None.
+
+    Loaded 0 L = delivered 0 L + returned 0 L.
+
+    TANKS, in liters
+
+    Tower  Relays for  Burn/day  Reserve  Start  Delivered  End  Low if left
+    Kuje            0        50      100    190          0    0  Fri 8 Jan
+
+    AT RISK through Thu 21 Jan
+
+    Kuje may be at or below its reserve: Fri 8 Jan to Thu 21 Jan.
+      It may run dry: Sun 10 Jan to Thu 21 Jan.
+      The round trip doesn't fit in the daylight hours.
+
+    """
+  with_sheets(low_tower, () => {
+    expect run("--tanker 1000 --start 2027-01-07 --break 06:00-19:00")
+      == CommandResult { exit_code: 1, stdout }
+  })
+}
+
 test "a break with one minute of daylight is allowed for" with scenarios {
   (given, expected) = each(
     ("17:59-19:00", in_time_for_kuje("", "07:00", "08:30", "10:00")),

@@ -30,6 +30,39 @@ test "a top-up adds no more driving than is allowed" with scenarios {
   })
 }
 
+test "the options for times apply together" with scenarios {
+  stdout = """
+    RUNS from Thu 7 Jan 2027 to Wed 20 Jan
+
+    Run  Day        Time   Place  Liters
+      1  Thu 7 Jan  06:15  depot   2,000  loaded
+                    07:20  Kuje      810  661 needed + 149 top-up
+                    08:27  depot   1,190  returned
+
+    Loaded 2,000 L = delivered 810 L + returned 1,190 L.
+
+    TANKS, in liters
+
+    Tower  Relays for  Burn/day  Reserve  Start  Delivered  End  Low if left
+    Kuje            0        50      100    190        810  300  Fri 8 Jan
+    Kwali           0        10      100    420          0  280  -
+
+    AT RISK through Thu 21 Jan
+
+    None.
+
+    """
+  times = "--nearby-minutes 29 --daylight 06:15-17:00 --load-minutes 5 --stop-minutes 7"
+  sheets = Sheets {
+    towers: "Kuje,1000,100,190,,5,10,\nKwali,1000,100,420,,1,10,\n",
+    roads: "depot,Kuje,60\nKuje,Kwali,15\n",
+  }
+
+  with_sheets(sheets, () => {
+    expect run("--tanker 2000 --start 2027-01-07 {times}") == CommandResult { stdout }
+  })
+}
+
 test "an option that makes no sense is refused" with scenarios {
   option = each(
     "--daylight 18:00-07:00",

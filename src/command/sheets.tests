@@ -46,6 +46,18 @@ test "two columns that are read can't have the same heading" with scenarios {
   })
 }
 
+test "a ring of relays is refused" with scenarios {
+  sheets = Sheets {
+    towers: "Kuje,1000,100,190,,5,10,Kwali\nKwali,1000,100,420,,5,10,Kuje\n",
+    roads: "depot,Kuje,60\nKuje,Kwali,15\n",
+  }
+
+  with_sheets(sheets, () => {
+    expect run("--tanker 1000 --start 2027-01-07")
+      == refusal("towers.csv, line 2: the relays form a ring: Kuje, Kwali")
+  })
+}
+
 test "a reading with last year's date is refused" with scenarios {
   sheets = Sheets {
     towers: "Kuje,1000,100,950,2026-01-06,5,10,Abaji\nAbaji,1000,100,300,,5,10,\n",
@@ -68,6 +80,15 @@ test "a reading can be 90 days old, and no more" with scenarios {
       "Kuje            0         4      100    540          0  484  -\n"
     )
     expect run("--tanker 1000 --start 2027-01-08").exit_code == 2
+  })
+}
+
+test "a reading of 91 days is refused, even if the tank would have lasted" with scenarios {
+  sheets = Sheets { towers: "Kuje,1000,100,900,2026-10-08,0.4,10,\n", roads: "depot,Kuje,60\n" }
+  with_sheets(sheets, () => {
+    expect run("--tanker 1000 --start 2027-01-07") == refusal(
+      "towers.csv, line 2: read_on is more than 90 days before the plan's start, 2027-01-07"
+    )
   })
 }
 
