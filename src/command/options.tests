@@ -1,7 +1,7 @@
 // The options for the tanker's times, and what holds for every option.
 import server/scenarios { CommandResult }
 import ../main {
-  Sheets, expect_refused, low_tower, run, too_late_for_kuje, two_towers, with_sheets,
+  Sheets, expect_refused, low_tower, refusal, run, too_late_for_kuje, two_towers, with_sheets,
 }
 
 test "the plan starts today, and follows the options for times" with scenarios {
@@ -81,6 +81,24 @@ test "an option that makes no sense is refused" with scenarios {
   )
   with_sheets(two_towers, () => {
     expect_refused("--tanker 2000 {option}", naming: option[..6])
+  })
+}
+
+test "a refusal gives the first of the mistakes, in its option's own words" with scenarios {
+  (options, message) = each(
+    ("--daylight 7-18", "--daylight must be two times in order, such as 07:00-18:00"),
+    ("--break 13-14", "--break must be two times in order, such as 13:00-14:00"),
+    ("--break 13:00-14:00 --break 01:00-02:00", "--break can only be given once"),
+    (
+      "--break 01:00-02:00",
+      "--break 01:00-02:00 has no minute within the daylight hours, 07:00-18:00",
+    ),
+    ("", "--restock needs --stock"),
+    ("--stock 1", "--restock 2027-01-06:5 is before the first day, 2027-01-07"),
+  )
+  with_sheets(Sheets { ..low_tower, towers: "" }, () => {
+    expect run("--tanker 1000 --start 2027-01-07 --restock 2027-01-06:5 {options}")
+      == refusal("{message} (see --help)")
   })
 }
 
