@@ -118,7 +118,7 @@ fn Tanker.minutes_left(self, from: Int) -> Int {
 }
 
 // The time for work in a whole day.
-pub fn Tanker.daylight_minutes(self) -> Int { @minutes_left(@first_minute) }
+pub fn Tanker.whole_day_working_minutes(self) -> Int { @minutes_left(@first_minute) }
 
 // Whether some of the first day's daylight is gone before the tanker is ready.
 pub fn Tanker.starts_late(self) -> Bool { @ready_minute > @first_minute }

@@ -85,7 +85,7 @@ pub fn all(plan: Plan) -> List<Risk> {
 
 fn causes(plan: Plan, tower: Int, low_days: [Int]) -> List<Cause> {
   round_trip = plan.district.round_trip_minutes(tower) else return [:no_road]
-  if round_trip > plan.district.tanker.daylight_minutes() { return [:too_far] }
+  if round_trip > plan.district.tanker.whole_day_working_minutes() { return [:too_far] }
 
   tank = plan.district.towers[tower].tank
   fills = daily_fills(tank)
@@ -121,7 +121,7 @@ fn is_also_out_of_time(missed: [Chance]) -> Bool {
 // small tank may have no missed chance to show for that, since it keeps room for later deliveries.
 fn is_hurt_by_late_start(plan: Plan, tower: Int, fills: [Int]) -> Bool {
   tank = plan.district.towers[tower].tank
-  plan.district.tanker.working_minutes(0) < plan.district.tanker.daylight_minutes()
+  plan.district.tanker.working_minutes(0) < plan.district.tanker.whole_day_working_minutes()
     and tank.has_new_low_or_dry_day(plan.deliveries(tower)[..1], fills[..1])
     and not has_time_for(plan.district, plan.runs, tower, 0)
 }
