@@ -89,30 +89,27 @@ fn causes(plan: Plan, tower: Int, low_days: [Int]) -> List<Cause> {
 
   tank = plan.district.towers[tower].tank
   fills = daily_fills(tank)
+  missed = chances(plan.district, plan.runs, tower)
+  is_avoidable = tank.has_new_low_or_dry_day(plan.deliveries(tower), fills)
+  lacks_fuel = missed.any(chance => not chance.has_fuel)
+    or (is_avoidable and waits_for_restock(plan, tower, fills))
+
+  // Time also gets the blame for an avoidable day that fuel doesn't explain.
+  lacks_time = is_missed_for_time(missed)
+    or is_hurt_by_late_start(plan, tower, fills)
+    or (is_avoidable and not lacks_fuel)
+
   var found = List<Cause>()
   if low_days.has(0) { found.push(:already_low) }
   if tank.mornings(fills)[1..].any(morning => tank.is_at_risk(morning)) { found.push(:small_tank) }
-
-  missed = chances(plan.district, plan.runs, tower)
-  if missed.any(chance => not chance.has_fuel) {
-    if is_also_out_of_time(missed) or is_hurt_by_late_start(plan, tower, fills) {
-      found.push(:no_time)
-    }
-
-    found.push(:no_fuel)
-  } else if waits_for_restock(plan, tower, fills) {
-    if not missed.is_empty() or is_hurt_by_late_start(plan, tower, fills) { found.push(:no_time) }
-    found.push(:no_fuel)
-  } else if not missed.is_empty() or tank.has_new_low_or_dry_day(plan.deliveries(tower), fills) {
-    found.push(:no_time)
-  }
-
+  if lacks_time { found.push(:no_time) }
+  if lacks_fuel { found.push(:no_fuel) }
   found
 }
 
 // Whether a need with fuel went unmet, or the first one without fuel had no time either.
-fn is_also_out_of_time(missed: [Chance]) -> Bool {
-  due = missed[0].need.due
+fn is_missed_for_time(missed: [Chance]) -> Bool {
+  due = missed.first()?.need.due else return false
   missed.any(chance => chance.has_fuel)
     or not missed.any(chance => chance.need.due == due and chance.has_time)
 }
@@ -130,9 +127,7 @@ fn is_hurt_by_late_start(plan: Plan, tower: Int, fills: [Int]) -> Bool {
 // Here too, a small tank may have no missed chance to show for that.
 fn waits_for_restock(plan: Plan, tower: Int, fills: [Int]) -> Bool {
   tank = plan.district.towers[tower].tank
-  delivered = plan.deliveries(tower)
-  if not tank.has_new_low_or_dry_day(delivered, fills) { return false }
-  (mornings, best) = (tank.mornings(delivered), tank.mornings(fills))
+  (mornings, best) = (tank.mornings(plan.deliveries(tower)), tank.mornings(fills))
   for day in 1..plan_days {
     is_waiting = plan.district.restocks[day] > 0
       and tank.shortfall(mornings[day]) > tank.shortfall(best[day])
