@@ -1,10 +1,19 @@
 # Tower Diesel Runs
 
-`diesel-runs` plans two weeks of tanker runs to the generators of cell towers. It projects each tank,
-schedules a delivery before the tank reaches its reserve, and tops up nearby towers with spare fuel.
-It prints the runs with liters for each stop, each tank's outlook, and the towers still at risk.
+Many cell towers run on diesel whenever the grid fails. `diesel-runs` is a command for the field
+engineer who has to keep them fueled. You give it your tank readings and road times, and it plans two
+weeks of runs for one tanker, aiming to reach each tank before it's down to its reserve. Spare fuel
+tops up the towers nearby. It prints the runs with the liters for each stop, the outlook for each tank,
+and the towers that are still at risk.
 
-## Running it
+A *relay* is a tower that carries the traffic of others, which are *behind* it. When fuel or time is
+short, the towers with the most others behind them come first. That number is a tower's *rank*, and a
+*lower* tower is one with fewer behind it.
+
+## Making a plan
+
+Run these two commands in this folder, to build the program and plan for the example district. The
+example's readings are from January 2027, so it needs that start.
 
     stet build -o tmp/diesel-runs
     tmp/diesel-runs example/towers.csv example/roads.csv --tanker 3000 --start 2027-01-07
@@ -17,6 +26,60 @@ The plan begins:
       1  Fri 8 Jan   07:00  depot        3,000  loaded
                      08:30  Gwagwalada     500  476 needed + 24 top-up
                      09:20  Kwali          393  needed
+
+For your own district, give your two sheets and the liters that your tanker holds. Leave out `--start`
+to plan from now.
+
+## The two sheets
+
+Make them in a spreadsheet, and **save each as "CSV UTF-8".** Every column below has to be there, once
+and in any order. Other columns are ignored, whatever their headings.
+
+The first sheet has a row for each tower:
+
+    name,capacity,reserve,reading,read_on,burn_per_hour,outage_hours,relays_for
+    Kuje,1500,200,640,2027-01-07,3.4,12,Rubochi
+    Rubochi,1000,150,420,2027-01-05,2.5,24,
+
+| Column | Meaning |
+|-|-|
+| `name` | the tower's name |
+| `capacity` | the whole liters that the tank holds |
+| `reserve` | the whole liters that the tank should stay above |
+| `reading` | the liters in the tank at the start of the day `read_on` |
+| `read_on` | YYYY-MM-DD, at most 90 days before the plan's first day, or blank for that day |
+| `burn_per_hour` | liters an hour while the generator runs |
+| `outage_hours` | the hours a day that the grid is expected to be down |
+| `relays_for` | the towers that send their traffic through this one, with `;` between them, or blank |
+
+The second has a row for each road:
+
+    from,to,minutes
+    depot,Kuje,45
+    Kuje,Rubochi,110
+
+Each end is a tower, `depot`, or a junction with a name of your own. A road takes as long in both
+directions, unless the way back has its own row.
+
+If the roads have junctions, the plan ends by naming them, as in `Taken as junctions, with no tank:
+Giri junction.` **Look there for a missing tower,** since one whose row is lost is taken as a junction,
+and gets no fuel. Ditto marks (`"`) that are typed into the CSV can lose a row in that way. A lost
+tower that has no roads can't be noticed.
+
+## Reading the plan
+
+- A tower is *at risk*, or *low*, on a day when its tank may reach its reserve.
+- A stop's *needed* liters go toward keeping the tank safe in this plan, and a *top-up* is extra.
+- An outage may come before the tanker does, so a delivery only protects the days after it. For the
+  same reason, tanks are kept safe through the day after the two weeks.
+- In the table of tanks, "Relays for" counts all the towers behind one, "End" is its level after the
+  two weeks, and "Low if left" is the day that it would reach its reserve with no delivery.
+- A stop may fill a tank to the brim, so the printed liters may not fit if there were fewer outage
+  hours than expected, or if a reading was taken after that day's outage. The driver then stops at a
+  full tank and brings the rest back.
+- Outage hours are estimates, so plan again whenever you have new readings.
+
+## Options
 
 | Option | Meaning | Default |
 |-|-|-|
@@ -41,9 +104,12 @@ may be none. The plan covers the same days, and the tanks still burn for the who
 With `--break 13:00-14:00`, the second line is `The driver's break is 13:00-14:00 each day.` Loading,
 driving or a stop that's under way pauses at 13:00 and goes on at 14:00, and the printed times allow
 for that. An arrival or a return at 13:00 exactly keeps its time, and a run that would start from 13:00
-to 13:59 starts at 14:00. Runs still have to end in daylight, so a day has less time for them. The
-option can only be given once. Times are on the 24-hour clock, and a break that has no minute within
-the daylight hours is refused.
+to 13:59 starts at 14:00. Runs still have to end in daylight, so a break can change the runs, the
+risks and the order as well as the times. Times are on the 24-hour clock, and a break that has no
+minute within the daylight hours is refused.
+
+A second `--break` is refused, and restocks add up. Any other option that's given twice has its last
+value.
 
 The exit code is 0 if every tower is safe, 1 if any is at risk, 2 for a mistake in the input, and 3 if
 the plan couldn't be written.
@@ -97,119 +163,97 @@ Gwagwalada and Kwali leave some of the early fuel to the others, and no tower is
 - That holds for the same sheets and options. If you leave out `--start`, give `--ready`, or the
   clock moves on between the two plans.
 
-## The two sheets
+## What is proved, and what is only tested
 
-Both are CSV, as a spreadsheet saves it. Every column below has to be there, once and in any
-order. Others are ignored, whatever their headings.
+When a rule is *proved*, the compiler has shown that it holds for every input. When it's *only tested*,
+it held on the examples and the random districts that were tried. Both take your readings, burn rates,
+outage hours and road times as true. The proofs are about the plan that the program works out, since
+reading your input and printing the plan are only tested.
 
-| Towers | Meaning |
-|-|-|
-| `name` | the tower's name |
-| `capacity`, `reserve` | in whole liters |
-| `reading` | the liters in the tank at the start of the day `read_on` |
-| `read_on` | YYYY-MM-DD, at most 90 days before the plan's first day, or blank for that day |
-| `burn_per_hour` | liters an hour while the generator runs |
-| `outage_hours` | the hours a day that the grid is expected to be down |
-| `relays_for` | the towers that send their traffic through this one, with `;` between them, or blank |
+### Checked each time you plan
 
-Roads have `from`, `to` and `minutes`. An end is a tower, `depot`, or a junction with a name of your
-own. A road takes as long in both directions, unless the way back has its own row.
+The program checks its own plan against five rules. If one is broken, it stops and prints no plan.
+That this never happens is only tested.
 
-If the roads have junctions, the plan ends by naming them, as in `Taken as junctions, with no tank:
-Zuba, Giri junction.` **Look there for a missing tower,** since one whose row is lost is taken as a
-junction, and gets no fuel. Ditto marks (`"`) that are typed into the CSV can lose a row in that way.
-A lost tower that has no roads can't be noticed.
+1. **The liters add up.** Liters loaded equal liters delivered plus liters returned. No load is more
+   than the tanker holds, or than the depot has at that moment.
+2. **Each day's deliveries fit in the tank.**
+3. **Runs start and end in daylight.** None starts before the tanker is ready, and no two overlap.
+4. **An order is just enough.** With it the plan isn't short, and with a liter less or a day later it
+   is. That doesn't make it the smallest or the latest order that would do.
+5. **No tower at risk is passed over** for a top-up or a lower tower. Even if all of those stops were
+   given up, one more stop or run couldn't bring it more fuel before a day when it's at risk. This
+   check doesn't try moving or splitting other towers' deliveries. It also leaves out the stops that
+   NOTES.md says aren't made, at a tank that's nearly full or very small.
 
-## Reading the plan
+The first four checks are proved to catch any breach. The fifth is proved to catch the two cases under
+"Proved about relays", and is otherwise only tested.
 
-- An outage may come before the tanker does, so each delivery is made by the day before it's needed.
-  For the same reason, tanks are kept safe through the day after the two weeks.
-- In the table of tanks, "Relays for" counts all the towers behind one, "End" is its level after the
-  two weeks, and "Low if left" is the day that it would reach its reserve with no delivery.
-- A stop may fill a tank to the brim, so the printed liters may not fit if there were fewer outage
-  hours than expected, or if a reading was taken after that day's outage. The driver then stops at a
-  full tank and brings the rest back.
-- Outage hours are estimates, so plan again whenever you have new readings.
+### Proved of every plan that passes those checks
 
-## What's proved, checked and tested
-
-All of this takes the readings, burn rates, outage hours and road times as true. It's about the plan
-that's worked out, since reading the input and printing the plan are only tested.
-
-**Checked each time you plan.** The program stops and prints no plan unless all of these hold. That the
-planner always passes is only tested. The first four checks are proved to catch any breach.
-- Liters loaded equal liters delivered plus liters returned. No load is more than the tanker holds or
-  the depot has at that moment, so no liter is loaded before it has come.
-- Each day's deliveries fit in the tank.
-- Each run's start and end are within daylight, no run starts before the tanker is ready, and no two
-  runs overlap.
-- With the order as one more restock the plan isn't short, and with a liter less or a day later it is.
-  That doesn't make it the smallest or the latest order that would do.
-- No tower at risk is passed over for a top-up or a lower tower, which is one with fewer towers behind
-  it. That is, even with all of those stops given up, one more stop or run couldn't bring it more fuel
-  before a day when it's at risk. This check doesn't try moving or splitting other towers' deliveries,
-  and it leaves out the stops that NOTES.md says aren't made, for a tank that's nearly full or very
-  small. It's proved to catch the two cases under "Proved about relays", and is otherwise only tested.
-
-**Proved,** of every plan that passes the checks:
-- Each arrival and each return allows exactly for the loading, the stops and the drives before it, so
-  every stop is made in daylight too. Finding the drive times from the roads is only tested.
-- No minute of the break is counted as loading, driving or time at a tower, and no run starts in it.
-  An arrival or a return may fall on the minute that the break begins, but not later in it.
-- No stop spills, whenever in the day the expected outage hours come, and however many stops a tower
+- **No stop spills,** whenever in the day the expected outage comes, and however many stops the tower
   has that day.
-- Through the day after the two weeks, a tank stays above its reserve on each day that it isn't listed
-  as at risk. On a day that's listed, some timing of the outages takes it to its reserve. No tower is
-  listed without such a day, or twice.
-- With `--stock`, there's an order exactly when the plan is short. The program judges that, and checks
-  the order, by making trial plans. That those match what you'd get by leaving out `--stock`, or by
-  adding the `--restock`, is only tested.
-- Adding the top-ups makes no new run, and leaves every needed stop in its run, in its order and with
-  its liters. It can make a needed stop later in the day.
+- **No risk is left out.** A tank stays above its reserve on each day that it isn't listed as at risk,
+  through the day after the two weeks.
+- **There are no false alarms.** On a day that's listed, some timing of the outages does take the tank
+  to its reserve. No tower is listed without such a day, or twice.
+- **The times add up.** Each arrival and each return allows exactly for the loading, the stops and the
+  drives before it, so every stop is made in daylight. Finding the drive times is only tested.
+- **The driver gets the whole break.** No minute of it is counted as work, and no run starts in it. An
+  arrival or a return may fall on the minute that it begins, but not later in it.
+- **Top-ups take nothing from the needed stops.** Each of those keeps its run, its order and its
+  liters, though it may come later in the day. No run is added for a top-up.
+- **With `--stock`, there's an order exactly when the plan is short.** The program judges that, and
+  checks the order, by making trial plans. It's only tested that those match what you'd get by leaving
+  out `--stock`, or by adding the `--restock`.
 
-**Proved about relays.** Take a relay that's at risk tomorrow, has a road to it, and can hold over two
+### Proved about relays
+
+These two rules are about a relay that's at risk tomorrow, has a road to it, and can hold over two
 days' fuel above its reserve. Its *room* is what's sure to fit on top of all of today's deliveries.
-- If it has room for a liter, a run that brings it needed fuel today carries no top-up, and nothing for
-  the towers behind it.
-- Suppose that it has room for half a day's fuel, and that the tanker could go there today: the round
-  trip fits in today's working hours, and today's only stops, if any, are top-ups or at towers behind
-  it. Then the fuel that it lacks isn't given to those, or held back. Up to the next restock, the plan
-  has no top-up, no fuel for the towers behind it, and no needed fuel for the relay on a later day.
 
-**Only tested,** on examples and on random districts:
-- With enough fuel, time to serve every tower on every day, and a whole first day, no tank is low or
+- **It doesn't share a load.** If it has room for one more liter, a run that brings it needed fuel
+  today carries no top-up, and nothing for the towers behind it.
+- **It isn't left waiting while there's fuel.** Suppose that it has room for half a day's fuel, that
+  the round trip fits in today's working hours, and that today's only stops, if any, are top-ups or at
+  towers behind it. Then, up to the next restock, the plan has no top-up, gives the towers behind it
+  no fuel, and holds back none of the relay's needed fuel for a later day.
+
+### Only tested
+
+These rules are about which towers are kept safe.
+
+- Given enough fuel, time to serve every tower on every day, and a whole first day, no tank is low or
   dry on more days than if it were filled daily. One that can hold over three days' fuel above its
-  reserve isn't at risk after the first day.
-- A relay is at risk no sooner, and on no more days, than if no lower tower needed anything. But one
-  that would run dry even then can, rarely, have other bad days and a few more of them. And if stops
-  are brought forward for relays of several ranks, lower towers can, rarely, lead the planner to miss
-  a move that would have saved a relay a day.
+  reserve is then safe after the first day.
+- A relay is nearly always at risk no sooner, and on no more days, than if no lower tower needed
+  anything. That isn't a promise, and "What the planner can miss" has a district where it fails.
 - With no limit on the stock, no tower is left at risk on a day that one more stop would save, once
-  another tower's stop is brought forward at no cost. "What the planner can miss" has the exceptions.
-- Bringing a stop forward for a tower costs no safe day to a relay ahead of it, or to any other with
-  as many towers behind it. It's never done in a plan that has no tower at risk without it.
+  another tower's stop is brought forward at no cost. The same section has the exceptions.
+- Bringing a stop forward for a tower costs no safe day to another of the same or a higher rank. It's
+  never done in a plan that's safe without it.
 - No tower is left at risk while another has early fuel that a restock could bring it in time, if the
   tanker has time for both stops. With time and room to spare, a delivery is only split for lack of
   fuel, and its later part comes on the last day that's in time.
+
+These are about what the plan tells you.
+
 - When only fuel is short, or only time, that's the reason given for a risk. Time is also named if a
   late start leaves a tank low or dry on the second day.
 - A run that waits for the break starts as soon as it ends. A plan with a break has the same stops and
   risks as one whose days are that much shorter.
-- The order of stops within a day, and which towers get top-ups.
 - Every place that the roads name is the depot, is in the table of tanks, or is printed as a junction.
-- The quickest drives and which towers are behind which, each against a plain search.
-- Reading the sheets, the options and the clock, projecting an old reading, the days that a tank may be
-  dry, the other reasons for a risk, the printing and the exit codes.
 
-A thousand towers take about a second, and longer if their relays form very long chains. Finding an
-order takes dozens of plans, so a short plan of 300 towers takes a few seconds, and can take much
-longer if many relays are at risk.
+The program's other jobs are only tested too. It reads the sheets, the options and the clock, projects
+an old reading, finds the quickest drives, and works out which towers are behind which. It chooses the
+order of a day's stops, and which towers get top-ups. It finds the days that a tank may be dry and the
+other reasons for a risk, prints the plan, and sets the exit code.
 
 ## What the planner can miss
 
-It looks for short routes, and may miss the shortest. If a tower is at risk, it tries bringing each
-other stop forward onto an earlier run, with as many of its liters as fit there. It makes the move if
-that saves the tower a low or a dry day and costs no tower one. For a relay, lower towers may have to
+The planner looks for short routes, and may miss the shortest. If a tower is at risk, it tries bringing
+each other stop forward onto an earlier run, with as many of its liters as fit there. It makes the move
+if that saves the tower a low or a dry day and costs no tower one. For a relay, lower towers may have to
 give way as well.
 
 It can still leave a tower at risk for "no time" that a perfect plan would save, **even if no day is
@@ -222,3 +266,36 @@ one that takes more than that one move, such as:
 - time that a tower at risk with more towers behind it could use, if only for a few liters;
 - giving up another of the tower's own safe days, or cutting the later deliveries of a tank that holds
   no more than two days' fuel above its reserve.
+
+Lower towers' stops can also lead the planner away from a better plan for a relay. So any relay can,
+rarely, be at risk sooner or on more days than if the lower towers needed nothing, even though it's
+never passed over for one. Take these towers and roads, with
+`--tanker 1000 --stop-minutes 20 --start 2027-01-07`:
+
+    A,430,100,247,,6,10,B
+    B,772,100,470,,12,10,C
+    C,325,100,304,,9,10,D
+    D,478,100,348,,9,10,
+
+    depot,A,187
+    A,B,11
+    A,D,25
+    depot,C,273
+
+The relay C is at risk on four days, from Sat 9 Jan. If D burns nothing, it's three, from Sun 10 Jan.
+
+## How long it takes
+
+A thousand towers take about a second, and longer if their relays form very long chains. Finding an
+order takes dozens of plans, so a short plan of 300 towers takes a few seconds, and can take much
+longer if many relays are at risk.
+
+## Changing the program
+
+Begin with src/planner.stet, which calls the planner's stages in order, and with NOTES.md, which has
+the rules to keep. Each module's tests are beside it, and those of the whole command are in
+src/main.tests and src/command/. A change has to pass `stet prove --thorough` and then
+`stet test --thorough --scripts`.
+
+The checks in src/priority.stet, the spec functions and the tests' slow models repeat some of the
+planner's work on purpose. Keep them apart from it, so that one slip can't change both.

@@ -281,6 +281,20 @@ test "lower towers cost a relay nothing, even where each day has time for one ru
   }
 }
 
+// README.md gives this district as an exception to the last two tests.
+test "a lower tower can lead the planner to miss a day for a relay" {
+  rows: List<Text> = [
+    "A,430,100,247,,6,10,B\n",
+    "B,772,100,470,,12,10,C\n",
+    "C,325,100,304,,9,10,D\n",
+    "D,478,100,348,,9,10,\n",
+  ]
+  var district = with_tanker(district_of(rows, "depot,A,187\nA,B,11\nA,D,25\ndepot,C,273"), 1000)
+  expect low_days(plan_runs(district), 2) == [2, 5, 7, 11]
+  district.towers[3].tank.daily_burn = 0
+  expect low_days(plan_runs(district), 2) == [3, 7, 11]
+}
+
 test "a relay that what's left of the first day could save for tomorrow is saved" (
   seed: u64,
   ready: MinuteOfDay,
